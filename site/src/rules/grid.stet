@@ -1,0 +1,22 @@
+// Columns count from the west, and rows from the north.
+pub data Square { column: Int, row: Int }
+
+pub table Direction | columns: Int | rows: Int {
+  north             | 0            | -1
+  east              | 1            | 0
+  south             | 0            | 1
+  west              | -1           | 0
+}
+
+pub fn Square.toward(self, direction: Direction, squares: Int = 1) -> Square {
+  Square { column: @column + direction.columns * squares, row: @row + direction.rows * squares }
+}
+
+// The number of steps between two squares, if nothing were in the way.
+pub fn Square.distance_to(self, other: Square) -> Int {
+  (@column - other.column).abs() + (@row - other.row).abs()
+}
+
+expect Square { column: 2, row: 5 }.toward(:north) == Square { column: 2, row: 4 }
+expect Square { column: 2, row: 5 }.toward(:east, squares: 3) == Square { column: 5, row: 5 }
+expect Square { column: 2, row: 5 }.distance_to(Square { column: 4, row: 2 }) == 5

@@ -1,0 +1,79 @@
+import ./dancers { Dancer, Pose }
+import ./grid { Square }
+import ./wires { Wire }
+
+pub table Tile | symbol: u8 | is_street: Bool {
+  street       | '.'        | true
+  bridge       | '='        | true
+  gate         | 'G'        | true
+  house        | '#'        | false
+  tree         | 'T'        | false
+  lawn         | ','        | false
+  stall        | 's'        | false
+  fountain     | 'o'        | false
+  water        | '~'        | false
+  pole         | '+'        | false
+}
+
+// A file of five could walk into its own tail, and then something other than a wire would have to
+// refuse a step.
+pub type Troupe = List<Dancer> where 2 <= it.size <= 4
+
+// The troupe and its starting squares are both listed from the leader back.
+pub data Level {
+  tiles: Map<Square, Tile>,
+  columns: Int,
+  rows: Int,
+  wires: List<Wire>,
+  troupe: Troupe,
+  start: List<Square>,
+  gate: Square,
+}
+
+// Reads a map that's drawn in the tiles' symbols, with a digit for each dancer's place in the file.
+// The maps are part of the program, so a mistake in one is a panic.
+pub fn Level.new(map: Str, take wires: List<Wire>, take troupe: Troupe) -> Level {
+  lines = map.lines()
+  var tiles = Map<Square, Tile>()
+  for row, line in lines {
+    for column, symbol in line.bytes { tiles[Square { column, row }] = tile_for(symbol) }
+  }
+
+  start = List.filled_by(troupe.size, place => locate(lines, '1' + u8(place)))
+  gate = locate(lines, Tile.gate.symbol)
+  Level { tiles, columns: lines[0].size, rows: lines.size, wires, troupe, start, gate }
+}
+
+fn tile_for(symbol: u8) -> Tile {
+  if symbol.is_digit() { return :street }
+  Tile.all.first_where(tile => tile.symbol == symbol) else panic("a map has an unknown symbol")
+}
+
+fn locate(lines: [Str], symbol: u8) -> Square {
+  for row, line in lines {
+    if line.bytes.find(symbol) is some(column) { return Square { column, row } }
+  }
+
+  panic("a map lacks its gate or a dancer")
+}
+
+pub fn Level.is_street(self, square: Square) -> Bool { @tiles.get(square)?.is_street else false }
+
+// The height of the lowest wire over a square, or none under the open sky.
+pub fn Level.headroom(self, square: Square) -> Int? {
+  @wires.filter_map(wire => wire.height_over(square)).min()
+}
+
+// To touch a wire is not to clear it.
+pub fn Level.clears(self, pose: Pose, square: Square) -> Bool {
+  claim result == every wire in @wires {
+    if wire.height_over(square) is some(height) { pose.height < height }
+  }
+
+  not @wires.any(wire => wire.height_over(square) is some(height) and height <= pose.height)
+}
+
+// The tallest pose that passes under the wires on a square, or none if no pose does.
+pub fn Level.tallest_pose(self, square: Square) -> Pose? {
+  Pose.all.first_where(pose => @clears(pose, square))
+}

@@ -1,0 +1,54 @@
+import ./grid { Direction, Square }
+
+// Heights are in centimeters.
+pub const pole_height = 560
+
+// A wire runs for `span` squares from one pole to another, and its middle hangs `sag` below them.
+pub data Wire { from: Square, direction: Direction, span: Int, sag: Int }
+  where span >= 2 and 0 <= sag <= pole_height
+
+pub fn Wire.square_at(self, along: Int) -> Square { @from.toward(@direction, squares: along) }
+
+pub fn Wire.to(self) -> Square { @square_at(@span) }
+
+// The wire hangs in a parabola.
+pub fn Wire.height_at(self, along: Int) -> Int {
+  require 0 <= along <= @span
+
+  pole_height - 4 * @sag * (along * (@span - along)) / (@span * @span)
+}
+
+// This is none for a square that the wire doesn't cross.
+pub fn Wire.height_over(self, square: Square) -> Int? {
+  claim every along in 0..=@span {
+    if @square_at(along) == square { result == @height_at(along) }
+  }
+
+  claim if result is not none {
+    any along in 0..=@span { @square_at(along) == square }
+  }
+
+  along = @from.distance_to(square)
+  if along > @span or @square_at(along) != square { return none }
+  @height_at(along)
+}
+
+pub proof fn sags_toward_the_middle(wire: Wire, outer: Int, inner: Int) {
+  require 0 <= outer <= inner <= wire.span / 2
+  claim wire.height_at(0) == pole_height
+  claim wire.height_at(inner) <= wire.height_at(outer)
+  claim wire.height_at(wire.span - outer) == wire.height_at(outer)
+
+  spec outer_drop = 4 * wire.sag * (outer * (wire.span - outer))
+  spec inner_drop = 4 * wire.sag * (inner * (wire.span - inner))
+  prove outer * (wire.span - outer) <= inner * (wire.span - inner)
+  prove 0 <= outer_drop <= inner_drop
+  prove outer_drop / (wire.span * wire.span) <= inner_drop / (wire.span * wire.span)
+}
+
+test "a wire is high beside its poles, low in the middle and nowhere else" {
+  wire = Wire { from: Square { column: 1, row: 2 }, direction: :east, span: 4, sag: 200 }
+  heights = List.filled_by(7, column => wire.height_over(Square { column, row: 2 }))
+  expect heights == [none, 560, 410, 360, 410, 560, none]
+  expect wire.height_over(Square { column: 3, row: 3 }) is none
+}
