@@ -1,0 +1,129 @@
+import ./dancers { Beat, Dancer, Pose }
+import ./grid { Direction, Square }
+import ./level { Level }
+
+// Where a dancer is on some beat, and how they're holding themselves.
+pub data Stance { key dancer: Dancer, square: Square, pose: Pose }
+
+// A trail is the starting file from its tail to its leader, and then each square that the leader
+// has stepped to. The beat and everyone's stance both come from it, so they can't fall out of step.
+pub type Procession { pub readonly level: Frozen<Level>, pub readonly trail: List<Square> }
+  claim @trail.size >= @level.troupe.size
+  claim every square in @trail { @level.is_street(square) }
+  claim every i in 1..@trail.size { @trail[i].distance_to(@trail[i - 1]) == 1 }
+  claim every i in 2..@trail.size { @trail[i] != @trail[i - 2] }
+  // Nobody has touched a wire, on this beat or on any before it.
+  claim every beat in 1..=(@trail.size - @level.troupe.size + 1) {
+    every place in 0..@level.troupe.size {
+      @level.clears(
+        @level.troupe[place].pose_on(beat),
+        @trail[@level.troupe.size + beat - place - 2],
+      )
+    }
+  }
+
+// This is none unless the level starts its troupe in single file, in the street and clear of wires.
+pub fn Procession.line_up(take level: Frozen<Level>) -> Procession? {
+  claim if result is some(lined_up) { lined_up.beat() == 1 }
+
+  trail = level.start.reversed()
+  size = level.troupe.size
+  if trail.size != size { return none }
+  for i in 0..size {
+    if not level.is_street(trail[i]) { return none }
+    if i >= 1 and trail[i].distance_to(trail[i - 1]) != 1 { return none }
+    if i >= 2 and trail[i] == trail[i - 2] { return none }
+    if not level.clears(level.troupe[i].pose_on(1), trail[size - i - 1]) { return none }
+  }
+
+  Procession { level, trail }
+}
+
+pub fn Procession.beat(self) -> Beat { @trail.size - @level.troupe.size + 1 }
+
+// The leader's place in the file is zero.
+pub fn Procession.square_of(self, place: Int) -> Square { @trail[@trail.size - 1 - place] }
+
+pub fn Procession.has_arrived(self) -> Bool { @square_of(0) == @level.gate }
+
+// Whether there's a step to try in this direction: the street goes on, and it isn't straight back.
+pub fn Procession.is_open(self, direction: Direction) -> Bool {
+  ahead = @square_of(0).toward(direction)
+  not @has_arrived() and @level.is_street(ahead) and ahead != @square_of(1)
+}
+
+// The stance that one dancer would have on the next beat, if the leader stepped this way.
+pub fn Procession.next_stance(self, direction: Direction, place: Int) -> Stance {
+  dancer = @level.troupe[place]
+  square = if place == 0 { @square_of(0).toward(direction) } else { @square_of(place - 1) }
+  Stance { dancer, square, pose: dancer.pose_on(@beat() + 1) }
+}
+
+spec fn is_under_every_wire(level: Level, stance: Stance) -> Bool {
+  every wire in level.wires {
+    if wire.height_over(stance.square) is some(height) { stance.pose.height < height }
+  }
+}
+
+// The dancers who wouldn't clear the wires if the leader stepped this way.
+pub fn Procession.too_tall(self, direction: Direction) -> List<Stance> {
+  claim every place in 0..@level.troupe.size {
+    is_under_every_wire(@level, @next_stance(direction, place))
+      or result.has(@next_stance(direction, place))
+  }
+
+  claim every stance in result { not is_under_every_wire(@level, stance) }
+  claim every stance in result {
+    any place in 0..@level.troupe.size { stance == @next_stance(direction, place) }
+  }
+
+  List
+    .filled_by(@level.troupe.size, place => @next_stance(direction, place))
+    .filter(stance => not @level.clears(stance.pose, stance.square))
+}
+
+// Moves the whole file on by a square and a beat, or returns false.
+pub fn Procession.step(edit self, direction: Direction) -> Bool {
+  spec all_would_clear = every place in 0..old @level.troupe.size {
+    is_under_every_wire(old @level, (old self).next_stance(direction, place))
+  }
+
+  claim result == (old @is_open(direction) and all_would_clear)
+  claim if not result { identical(self, old self) }
+  claim identical(@level, old @level)
+  claim if result { @beat() == old @beat() + 1 }
+  claim if result { @trail == old @trail + [old @square_of(0).toward(direction)] }
+
+  if not @is_open(direction) or not @too_tall(direction).is_empty() { return false }
+  @trail.push(@square_of(0).toward(direction))
+  true
+}
+
+// Takes back the last step, if there was one.
+pub fn Procession.undo(edit self) {
+  claim @beat() == max(1, old @beat() - 1)
+
+  if @beat() > 1 { @trail.truncate(@trail.size - 1) }
+}
+
+// Takes each step of a route, and stops at the first that's refused.
+pub fn Procession.follow(edit self, route: [Direction]) {
+  for direction in route {
+    if not @step(direction) { return }
+  }
+}
+
+pub proof fn undo_restores_everything(before: Procession, direction: Direction) {
+  claim identical(after_step_and_undo(before, direction), before)
+}
+
+spec fn after_step_and_undo(before: Procession, direction: Direction) -> Procession {
+  var procession = before
+  if procession.step(direction) { procession.undo() }
+  procession
+}
+
+pub proof fn dancers_never_share_a_square(procession: Procession, ahead: Int, behind: Int) {
+  require 0 <= ahead < behind < procession.level.troupe.size
+  claim procession.square_of(ahead) != procession.square_of(behind)
+}
