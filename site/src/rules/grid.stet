@@ -12,6 +12,11 @@ pub fn Square.toward(self, direction: Direction, squares: Int = 1) -> Square {
   Square { column: @column + direction.columns * squares, row: @row + direction.rows * squares }
 }
 
+// This is none unless the squares are neighbors.
+pub fn Square.direction_to(self, other: Square) -> Direction? {
+  Direction.all.first_where(direction => @toward(direction) == other)
+}
+
 // The number of steps between two squares, if nothing were in the way.
 pub fn Square.distance_to(self, other: Square) -> Int {
   (@column - other.column).abs() + (@row - other.row).abs()

@@ -113,6 +113,15 @@ pub fn Procession.follow(edit self, route: [Direction]) {
   }
 }
 
+// The steps that have been taken so far.
+pub fn Procession.route(self) -> List<Direction> {
+  led = @trail[@level.troupe.size - 1..]
+  List.filled_by(
+    led.size - 1,
+    i => led[i].direction_to(led[i + 1]) else panic("a trail has no gaps"),
+  )
+}
+
 pub proof fn undo_restores_everything(before: Procession, direction: Direction) {
   claim identical(after_step_and_undo(before, direction), before)
 }

@@ -1,0 +1,24 @@
+import ./level { Level }
+import ./procession { Procession }
+import ./solver
+
+// A level that has been solved. The page can only offer a Puzzle, and the solution is a Procession,
+// so every one of its steps was along the street and clear of the wires.
+pub type Puzzle { pub readonly opening: Procession, pub readonly solution: Procession }
+  claim @opening.beat() == 1 and @solution.has_arrived()
+  claim @solution.level == @opening.level
+  claim @solution.trail.size >= @opening.trail.size
+  claim @solution.trail[..@opening.trail.size] == @opening.trail
+
+// The search isn't trusted. What it finds is checked here, and without a solution there's no
+// puzzle.
+pub fn Puzzle.of(take level: Level) -> Puzzle? {
+  opening = try Procession.line_up(Frozen.of(level))
+  solution = try solver.solve(opening)
+  if not solution.has_arrived() or solution.level != opening.level { return none }
+  if solution.trail[..opening.trail.size] != opening.trail { return none }
+  Puzzle { opening, solution }
+}
+
+expect Puzzle.of(Level("21..G", [], [:odile, :kwesi]))?.solution.beat() == 4
+expect Puzzle.of(Level("21.#G", [], [:odile, :kwesi])) is none

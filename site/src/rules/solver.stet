@@ -1,0 +1,43 @@
+import ./dancers { common_period }
+import ./grid { Direction, Square }
+import ./procession { Procession }
+
+// Searches breadth first, and returns the procession as it would be at its earliest arrival.
+pub fn solve(from: Procession) -> Procession? {
+  var waiting = Deque<Procession>(), seen = Set<(List<Square>, Int)>()
+  waiting.push_back(from)
+  while waiting.pop_front() is some(procession) {
+    if procession.has_arrived() { return procession }
+    for direction in Direction.all {
+      if not procession.is_open(direction) { continue }
+      var next = procession
+      if next.step(direction) and seen.add(situation(next)) { waiting.push_back(next) }
+    }
+  }
+
+  none
+}
+
+// Two processions have the same future if they're on the same squares, at the same point in every
+// dance.
+fn situation(procession: Procession) -> (List<Square>, Int) {
+  file = List.filled_by(procession.level.troupe.size, place => procession.square_of(place))
+  (file, procession.beat() % common_period)
+}
+
+pub type Hint = go(Direction) | undo(beats: Int)
+
+// The next step of the quickest way on. If there's no way on, it's how far back the last one was.
+pub fn hint(procession: Procession) -> Hint? {
+  if solve(procession) is some(finished) {
+    return :go(try finished.route().get(procession.beat() - 1))
+  }
+
+  var earlier = copy procession
+  for beats in 1..procession.beat() {
+    earlier.undo()
+    if solve(earlier) is not none { return :undo(beats) }
+  }
+
+  none
+}
