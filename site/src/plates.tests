@@ -1,0 +1,33 @@
+import ./rules/dancers { Pose }
+import ./rules/level { Tile }
+
+// These came from a separate solver, which followed only the leader and was written in Python.
+test "each plate's earliest finish is the known one" {
+  earliest = plates.map(plate => plate.puzzle.solution.beat())
+  expect earliest == [14, 18, 18, 20, 21, 23, 25, 28, 37, 32, 31, 48]
+}
+
+test "every wire hangs between two poles, and a tall dancer can pass beside each" {
+  level = plates[each(0..plates.size)].puzzle.opening.level
+  for strung in level.wires {
+    expect level.tiles.get(strung.from) == Tile.pole and level.tiles.get(strung.to()) == Tile.pole
+    expect strung.height_at(1) > Pose.tall.height >= strung.height_at(strung.span / 2)
+    expect strung.height_at(strung.span / 2) > Pose.sweep.height
+  }
+}
+
+test "nobody still has a low wire ahead of them when the leader reaches the gate" {
+  level = plates[each(0..plates.size)].puzzle.opening.level
+  for square, tile in level.tiles {
+    if tile.is_street and not level.clears(:tall, square) {
+      expect square.distance_to(level.gate) >= level.troupe.size - 1
+    }
+  }
+}
+
+test "on every plate, the wires rule out the direct way" {
+  puzzle = plates[each(0..plates.size)].puzzle
+  unwired =
+    Puzzle.of(Level { ..puzzle.opening.level, wires: [] }) else panic("it has a way through")
+  expect unwired.solution.beat() < puzzle.solution.beat()
+}
