@@ -21,3 +21,10 @@ body { background: var(--desk); color: var(--ink) }
 .needs-tall { --depth-tint: #e2eef0; --depth-ink: #42697a }
 .needs-bow { --depth-tint: #f8dc9a; --depth-ink: #7d5410 }
 .needs-sweep { --depth-tint: #efbcc0; --depth-ink: #8f2f45 }
+
+.wears-odile { --cloth: #dd5a48; --trim: #f7c2a8; --skin: #74452c }
+.wears-kwesi { --cloth: #356aa8; --trim: #93d0ee; --skin: #573420 }
+.wears-marisol { --cloth: #b073b5; --trim: #f3cfe0; --skin: #a56d45 }
+.wears-teo { --cloth: #3c9c7a; --trim: #cbe58f; --skin: #8d5936 }
+.wears-imani { --cloth: #55569c; --trim: #c3e6e2; --skin: #613a25 }
+.wears-anselm { --cloth: #e8b02e; --trim: #d4702f; --skin: #6b412a }

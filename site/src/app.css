@@ -1,0 +1,56 @@
+.plate {
+  display: grid;
+  grid-template: auto 1fr / minmax(0, 1fr) 23rem;
+  max-width: 104rem;
+  min-height: 100dvh;
+  margin: 0 auto;
+  padding: 1.1rem 1.75rem 1.4rem;
+  outline: 3px double var(--rule);
+  outline-offset: -.7rem;
+  background: radial-gradient(ellipse at 40% 45%, var(--paper) 55%, #f4ebd5);
+  color: var(--ink);
+}
+
+header {
+  grid-column: 1 / -1;
+  display: flex;
+  flex-wrap: wrap;
+  align-items: center;
+  gap: 0 1rem;
+  padding-bottom: .3rem;
+  border-bottom: 1px solid var(--rule);
+}
+
+h1 { margin: 0; font-size: 1rem; font-weight: 400; letter-spacing: .16em; text-transform: uppercase }
+.subtitle { margin: 0; color: var(--faded-ink); font-style: italic }
+
+/* The street takes whatever height is left, so that the controls never scroll out of sight. */
+.scene {
+  display: grid;
+  grid-template: auto minmax(0, 1fr) / minmax(0, 1fr);
+  height: clamp(31rem, 100dvh - 5.4rem, 64rem);
+  padding: .7rem 1.25rem 0 0;
+}
+
+hgroup { display: block; text-align: center }
+h2 { margin: 0; font-size: 1.6rem; font-style: italic; font-weight: 400; letter-spacing: 0 }
+.numeral { color: var(--madder); font-style: normal; font-variant: small-caps }
+hgroup p { margin: .1rem 0 0; color: var(--faded-ink); font-size: 1rem; line-height: 1.3 }
+
+aside {
+  display: flex;
+  flex-direction: column;
+  gap: .6rem;
+  margin-top: .7rem;
+  padding-left: .9rem;
+  border-left: 1px solid var(--rule);
+}
+
+@media (max-width: 62rem) {
+  .plate { display: block; padding: 1rem .9rem 1.5rem; outline-offset: -.4rem }
+  .scene { height: auto; padding-right: 0 }
+  .subtitle { display: none }
+  header { justify-content: center }
+  h2 { font-size: 1.3rem }
+  aside { padding: .6rem 0 0; border-top: 1px solid var(--rule); border-left: 0 }
+}

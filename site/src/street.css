@@ -1,0 +1,1 @@
+.street { display: block; width: 100%; height: 100%; user-select: none; touch-action: manipulation }

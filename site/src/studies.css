@@ -1,0 +1,44 @@
+ol { list-style: none; margin: 0; padding: 0 }
+li { margin: 0 }
+
+.studies { display: grid; gap: .5rem 1.5rem; grid-template-columns: repeat(auto-fill, minmax(min(18rem, 100%), 1fr)) }
+
+.study {
+  display: grid;
+  grid-template-columns: 5.2rem minmax(0, 1fr);
+  align-content: start;
+  gap: .1rem .6rem;
+  padding: .4rem;
+  border-radius: 6px;
+  transition: background .4s;
+}
+
+h3 { margin: 0; font-size: 1rem; font-weight: 600; letter-spacing: 0 }
+h3 i { font-weight: 400 }
+p { margin: 0; font-size: .85rem; line-height: 1.25 }
+.craft { color: var(--faded-ink) }
+
+.portrait { grid-row: span 3; width: 100%; align-self: center }
+.backdrop { fill: var(--cloth); opacity: .13 }
+.road { stroke: var(--rule); stroke-width: .7 }
+
+.cycle { display: grid; grid-template-columns: repeat(6, minmax(0, 2.6rem)) }
+.cycle svg { display: block; width: 100% }
+
+.cycle li {
+  padding-top: 2px;
+  border-bottom: 2px solid transparent;
+  border-radius: 4px 4px 0 0;
+  color: var(--faded-ink);
+  font-size: .72rem;
+  font-style: italic;
+  line-height: 1.3;
+  text-align: center;
+  transition: background .25s, border-color .25s;
+}
+
+.cycle li[aria-current] {
+  border-color: var(--cloth);
+  background: color-mix(in srgb, var(--cloth) 16%, transparent);
+  color: var(--ink);
+}

@@ -1,0 +1,39 @@
+import ./art/figure { Figure }
+import ./art/posture { Posture }
+import ./cast
+import ./rules/dancers { Beat, Dancer }
+import ./rules/procession { Procession }
+
+pub view Studies(procession: Procession) {
+  <ol class="studies" aria-label="The dancers, from the leader back">
+    for place, dancer in procession.level.troupe key dancer {
+      <Study dancer={dancer} number={place + 1} beat={procession.beat()}/>
+    }
+  </ol>
+}
+
+view Study(dancer: Dancer, number: Int, beat: Beat) {
+  <li class="study wears-{dancer.name}">
+    <svg class="portrait" viewBox="-36 -104 72 110" aria-hidden="true">
+      <ellipse class="backdrop" cy="-54" rx="33" ry="47"/>
+      <path class="road" d="M-22 1h44M-13 4h26"/>
+      <Figure dancer={dancer} posture={Posture.of(:tall)}/>
+    </svg>
+    <h3>"{number}. {cast.name(dancer)}, " <i>"as the {cast.costume(dancer)}"</i></h3>
+    <p>"{cast.dance(dancer)} " <span class="craft">{cast.craft(dancer)}</span></p>
+    <StepCycle dancer={dancer} beat={beat}/>
+  </li>
+}
+
+view StepCycle(dancer: Dancer, beat: Beat) {
+  <ol class="cycle" aria-label="{cast.name(dancer)}’s steps">
+    for phase, pose in dancer.cycle() key phase {
+      <li aria-current={if phase == dancer.phase_on(beat) { "step" }}>
+        <svg viewBox="-42 -102 84 104" aria-hidden="true">
+          <Figure dancer={dancer} posture={Posture.of(pose)}/>
+        </svg>
+        {pose.name}
+      </li>
+    }
+  </ol>
+}
