@@ -1,22 +1,23 @@
-import ./plates { plates }
+import ./controls { Controls }
+import ./game
+import ./keys
 import ./street { Street }
 import ./studies { Studies }
 
 view Page() {
-  plate = plates[0]
-
-  <main class="plate light">
+  <main class="plate light" on.keydown={keys.press(event)}>
     <header>
       <h1>"Low Wires, Tall Dancers"</h1>
       <p class="subtitle">"A field guide to the Carnival road"</p>
     </header>
     <section class="scene">
       <hgroup>
-        <h2><span class="numeral">"Plate {plate.numeral}. "</span>{plate.title}</h2>
-        <p>{plate.note}</p>
+        <h2><span class="numeral">"Plate {game.plate.numeral}. "</span>{game.plate.title}</h2>
+        <p>{game.plate.note}</p>
       </hgroup>
-      <Street level={plate.puzzle.opening.level}/>
+      <Street/>
+      <Controls/>
     </section>
-    <aside><Studies procession={plate.puzzle.opening}/></aside>
+    <aside><Studies procession={game.procession}/></aside>
   </main>
 }

@@ -1,4 +1,5 @@
 import test_tabs { css, open_tab }
+import ./playing { beat, drawn_at, lead, spot, status }
 
 with test_tabs
 
@@ -18,4 +19,53 @@ test "the margin studies each dancer's costume and steps, in the order of the fi
   ]
   expect tab.texts(css(".wears-kwesi .cycle li")) == ["tall", "tall", "tall", "bow"]
   expect tab.texts(css(".wears-marisol .cycle li")) == ["tall", "tall", "tall", "sweep", "sweep"]
+}
+
+test "the keys, the compass and the marked squares each lead the file on by a beat" {
+  tab = open_tab("/")
+  tab.press("right")
+  tab.click("Step east")
+  expect status(tab) == "Odile passes under the wire, bowing."
+  tab.click(css(".next.east"))
+  expect status(tab) == "Kwesi passes under the wire, bowing."
+  expect beat(tab) == 4 and tab.count(css(".next")) == 1
+  expect drawn_at(tab, "odile") == spot(5, 4) and drawn_at(tab, "marisol") == spot(3, 4)
+}
+
+test "undo restores the beat and the poses along with the positions" {
+  tab = open_tab("/")
+  expect tab.is_disabled("Undo")
+  lead(tab, "eee")
+  expect tab.texts(css(".cycle [aria-current]")) == ["tall", "bow", "sweep"]
+  tab.click("Undo")
+  expect beat(tab) == 3 and tab.texts(css(".cycle [aria-current]")) == ["bow", "tall", "tall"]
+  expect drawn_at(tab, "odile") == spot(4, 4) and drawn_at(tab, "marisol") == spot(2, 4)
+  key = each("z", "backspace", "ctrl+z")
+  for _ in 0..4 { tab.press(key) }
+  expect beat(tab) == 1 and drawn_at(tab, "odile") == spot(2, 4)
+}
+
+test "starting over goes back to the first beat" {
+  tab = open_tab("/")
+  lead(tab, "eeee")
+  tab.click("Start over")
+  expect beat(tab) == 1 and drawn_at(tab, "odile") == spot(2, 4)
+}
+
+test "a step off the street or back along the file is explained, and takes no beat" {
+  tab = open_tab("/")
+  lead(tab, "n")
+  expect status(tab) == "There’s no street to the north."
+  lead(tab, "w")
+  expect status(tab) == "The file never turns back on itself, but you can undo a step."
+  expect beat(tab) == 1
+}
+
+test "a refused step says who wouldn't clear, and nobody moves" {
+  tab = open_tab("/")
+  lead(tab, "eeeeennn")
+  expect status(tab)
+    == "Odile would be standing tall at 4.0 m, where the wire hangs at 3.4 m. "
+      + "Undo, and come to it on another beat."
+  expect beat(tab) == 7 and drawn_at(tab, "odile") == spot(7, 3)
 }

@@ -1,15 +1,57 @@
-import ./art/ground { Ground }
-import ./art/projection
+import ./art/figure { Figure }
+import ./art/ground { Ground, Patch }
+import ./art/posture { Posture }
+import ./art/projection { center }
 import ./art/scenery { Scenery }
 import ./art/wiring { Crossings, Poles, Wires }
-import ./rules/level { Level }
+import ./game
+import ./rules/grid { Direction }
 
-pub view Street(level: Level) {
-  <svg class="street" viewBox={projection.view_box(level)} role="img" aria-label="The street">
-    <Ground level={level}/>
-    <Crossings level={level}/>
-    <Scenery level={level}/>
-    <Poles level={level}/>
-    <Wires level={level}/>
+pub view Street() {
+  live level = game.plate.puzzle.opening.level
+
+  <svg class="street" viewBox={projection.view_box(@level)} role="img" aria-label="The street">
+    <Ground level={@level}/>
+    <Crossings level={@level}/>
+    <Trail/>
+    <Scenery level={@level}/>
+    <Poles level={@level}/>
+    <Dancers/>
+    <Wires level={@level}/>
+    <NextSteps/>
   </svg>
+}
+
+view Trail() {
+  <polyline
+    class="trail"
+    points={game.procession.trail.map(square => center(square).text()).join(" ")}
+  />
+}
+
+view Dancers() {
+  for place, dancer in game.procession.level.troupe key dancer {
+    <g
+      class="dancer {dancer.name}"
+      transform="translate({center(game.procession.square_of(place)).text()})"
+    >
+      <ellipse class="shadow" rx="19" ry="5"/>
+      <Figure dancer={dancer} posture={Posture.of(dancer.pose_on(game.procession.beat()))}/>
+    </g>
+  }
+}
+
+// These are drawn last, so that a dancer never covers one. The compass has a button for each.
+view NextSteps() {
+  for direction in Direction.all if game.procession.is_open(direction) {
+    square = game.procession.square_of(0).toward(direction)
+    edge = center(square).mixed(center(game.procession.square_of(0)), 0.38)
+    <g class="next {direction.name}" role="presentation" on.click={game.step(direction)}>
+      <Patch class="target" square={square} size={0.94}/>
+      <g transform="translate({edge.text()}) rotate({Int(direction) * 90})">
+        <circle r="8.5"/>
+        <path d="M0 4v-8M-3.5 -.5l3.5 -3.5l3.5 3.5"/>
+      </g>
+    </g>
+  }
 }

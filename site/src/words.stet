@@ -1,3 +1,11 @@
+import ./cast
+import ./rules/dancers { Pose }
+import ./rules/grid { Direction }
+import ./rules/procession { Procession, Stance }
+
+// The answer to something that the player tried, which lasts until the next move.
+pub type Notice = refused(Direction) | closed(Direction)
+
 // Heights are given to the nearest tenth of a meter.
 pub fn meters(centimeters: Int) -> Text {
   tenths = (centimeters + 5) / 10
@@ -5,3 +13,56 @@ pub fn meters(centimeters: Int) -> Text {
 }
 
 expect meters(360) == "3.6 m" and meters(325) == "3.3 m" and meters(297) == "3.0 m"
+
+table doing(pose: Pose) -> Str {
+  :tall  => "standing tall"
+  :bow   => "bowing"
+  :sweep => "sweeping low"
+}
+
+// The sentence under the picture.
+pub fn commentary(procession: Procession, notice: Notice?) -> Text {
+  match notice {
+    some(:refused(direction)) => refusal(procession, direction)
+    some(:closed(direction)) => closed_way(procession, direction)
+    none => progress(procession)
+  }
+}
+
+fn refusal(procession: Procession, direction: Direction) -> Text {
+  reasons = procession.too_tall(direction).map(stance => reason(procession, stance)).join(" ")
+  has_other_way =
+    Direction.all.any(way => procession.is_open(way) and procession.too_tall(way).is_empty())
+  advice = if has_other_way { "Try another way." } else { "Undo, and come to it on another beat." }
+  "{reasons} {advice}"
+}
+
+fn reason(procession: Procession, stance: Stance) -> Text {
+  headroom = procession.level.headroom(stance.square) else panic("only a wire refuses a step")
+  "{cast.name(stance.dancer)} would be {doing(stance.pose)} at {meters(stance.pose.height)}, "
+    + "where the wire hangs at {meters(headroom)}."
+}
+
+fn closed_way(procession: Procession, direction: Direction) -> Text {
+  if procession.square_of(0).toward(direction) == procession.square_of(1) {
+    return "The file never turns back on itself, but you can undo a step."
+  }
+
+  "There’s no street to the {direction.name}."
+}
+
+fn progress(procession: Procession) -> Text {
+  if procession.has_arrived() { return "Everyone is through, and nobody changed a step." }
+  if procession.beat() == 1 {
+    return "Lead them to the flowered arch, a square to a beat. Choose a marked square, or use the arrow keys."
+  }
+
+  if not Direction.all.any(way => procession.is_open(way)) {
+    return "The street ends here. Undo, and take another turning."
+  }
+
+  passing = procession.stances()
+    .filter(stance => procession.level.headroom(stance.square) is not none)
+    .map(stance => "{cast.name(stance.dancer)} passes under the wire, {doing(stance.pose)}.")
+  if passing.is_empty() { "The procession dances on." } else { passing.join(" ") }
+}

@@ -44,6 +44,13 @@ pub fn Procession.beat(self) -> Beat { @trail.size - @level.troupe.size + 1 }
 // The leader's place in the file is zero.
 pub fn Procession.square_of(self, place: Int) -> Square { @trail[@trail.size - 1 - place] }
 
+pub fn Procession.stances(self) -> List<Stance> {
+  List.filled_by(@level.troupe.size, place => {
+    dancer = @level.troupe[place]
+    Stance { dancer, square: @square_of(place), pose: dancer.pose_on(@beat()) }
+  })
+}
+
 pub fn Procession.has_arrived(self) -> Bool { @square_of(0) == @level.gate }
 
 // Whether there's a step to try in this direction: the street goes on, and it isn't straight back.
@@ -92,6 +99,10 @@ pub fn Procession.step(edit self, direction: Direction) -> Bool {
   claim if not result { identical(self, old self) }
   claim identical(@level, old @level)
   claim if result { @beat() == old @beat() + 1 }
+  claim if result {
+    every place, stance in @stances() { stance == (old self).next_stance(direction, place) }
+  }
+
   claim if result { @trail == old @trail + [old @square_of(0).toward(direction)] }
 
   if not @is_open(direction) or not @too_tall(direction).is_empty() { return false }

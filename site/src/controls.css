@@ -1,0 +1,33 @@
+.controls {
+  display: grid;
+  grid-template: "beat status compass" minmax(2.7rem, auto) "beat actions compass" auto / 8rem minmax(0, 1fr) auto;
+  align-items: center;
+  gap: .3rem 1rem;
+}
+
+p { margin: 0; text-align: center }
+button { border-color: var(--rule); background: #fffcf3; box-shadow: none; touch-action: manipulation }
+button:hover:enabled { border-color: var(--faded-ink) }
+
+.beat { grid-area: beat; color: var(--faded-ink); font-variant: small-caps; letter-spacing: .1em }
+.beat b { display: block; color: var(--ink); font-size: 2.6rem; font-weight: 400; letter-spacing: 0; line-height: 1 }
+
+[role="status"] { grid-area: status; font-size: 1.05rem; font-style: italic; line-height: 1.25 }
+.refused { color: var(--madder) }
+
+.actions { grid-area: actions; display: flex; flex-wrap: wrap; justify-content: center; gap: .4rem }
+
+.compass { grid-area: compass; display: grid; grid-template-areas: ". north ." "west south east"; gap: 3px }
+.compass button { width: 2.6rem; height: 2.6rem; padding: 0; border-color: var(--faded-ink); border-radius: 50% }
+.north { grid-area: north }
+.east { grid-area: east; rotate: 90deg }
+.south { grid-area: south; rotate: 180deg }
+.west { grid-area: west; rotate: 270deg }
+.closed { opacity: .3 }
+
+/* The commentary goes last, so that a long one doesn't move the buttons from under a thumb. */
+@media (max-width: 40rem) {
+  .controls { grid-template: "beat compass" "actions actions" "status status" minmax(4rem, auto) / 1fr auto; row-gap: .6rem }
+  .compass { margin-right: 1.5rem }
+  .compass button { width: 3rem; height: 3rem }
+}

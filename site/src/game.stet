@@ -1,0 +1,37 @@
+import ./plates { plates }
+import ./rules/grid { Direction }
+import ./words { Notice }
+
+pub var plate_index = 0
+pub var procession = plates[0].puzzle.opening
+pub var notice: Notice? = none
+
+pub live plate = plates[@plate_index]
+
+// The dancers who wouldn't have cleared the wires, while a refused step is being shown.
+pub live too_tall = if @notice is some(:refused(direction)) {
+  @procession.too_tall(direction)
+} else {
+  []
+}
+
+pub fn step(direction: Direction) {
+  if @procession.has_arrived() { return }
+  if @procession.step(direction) {
+    after_move()
+  } else {
+    @notice = if @procession.is_open(direction) { :refused(direction) } else { :closed(direction) }
+  }
+}
+
+pub fn undo() {
+  @procession.undo()
+  after_move()
+}
+
+pub fn start_over() {
+  @procession = @plate.puzzle.opening
+  after_move()
+}
+
+fn after_move() { @notice = none }

@@ -1,0 +1,31 @@
+import widgets/shortcuts { Command }
+import ./game
+import ./rules/grid { Direction }
+
+pub type Move = step(Direction) | undo | start_over
+
+pub const commands: List<Command<Move>> = [
+  Command { id: Move.step(:north), label: "Step north", keys: "up" },
+  Command { id: Move.step(:east), label: "Step east", keys: "right" },
+  Command { id: Move.step(:south), label: "Step south", keys: "down" },
+  Command { id: Move.step(:west), label: "Step west", keys: "left" },
+  Command { id: Move.undo, label: "Undo", keys: "z" },
+  Command { id: Move.start_over, label: "Start over", keys: "r" },
+]
+
+// These work too, but the help doesn't need to list them.
+const alternatives: List<Command<Move>> = [
+  Command { id: Move.undo, label: "Undo", keys: "mod+z" },
+  Command { id: Move.undo, label: "Undo", keys: "backspace" },
+]
+
+var listener = shortcuts.Listener()
+
+pub fn press(event: KeyEvent) {
+  move = @listener.press(event, commands + alternatives) else return
+  match move {
+    :step(direction) => game.step(direction)
+    :undo => game.undo()
+    :start_over => game.start_over()
+  }
+}

@@ -1,0 +1,26 @@
+import test_tabs { BrowserTab, css, wait }
+
+// Presses an arrow key for each of the letters n, e, s and w.
+pub fn lead(tab: BrowserTab, route: Str) {
+  for letter in route.bytes {
+    tab.press(match letter {
+      'n' => "up"
+      'e' => "right"
+      's' => "down"
+      else => "left"
+    })
+  }
+}
+
+pub fn beat(tab: BrowserTab) -> Int? { tab.texts(css(".beat b"))[0].to_int() }
+
+pub fn status(tab: BrowserTab) -> Text { tab.texts(css(".controls [role=status]"))[0] }
+
+// Where a dancer is drawn, once they've come to rest.
+pub fn drawn_at(tab: BrowserTab, name: Str) -> Text? {
+  wait(2s)
+  tab.attribute(css(".dancer.{name}"), "transform")
+}
+
+// Where a square should be drawn.
+pub fn spot(column: Int, row: Int) -> Text { "translate({column * 64 - row * 19}.0 {row * 54}.0)" }
