@@ -18,6 +18,6 @@ view Page() {
       <Street/>
       <Controls/>
     </section>
-    <aside><Studies procession={game.procession}/></aside>
+    <aside><Studies/></aside>
   </main>
 }

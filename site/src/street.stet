@@ -5,6 +5,7 @@ import ./art/projection { center }
 import ./art/scenery { Scenery }
 import ./art/wiring { Crossings, Poles, Wires }
 import ./game
+import ./refusal { WouldNotClear }
 import ./rules/grid { Direction }
 
 pub view Street() {
@@ -18,6 +19,7 @@ pub view Street() {
     <Poles level={@level}/>
     <Dancers/>
     <Wires level={@level}/>
+    for stance in game.too_tall { <WouldNotClear level={@level} stance={stance}/> }
     <NextSteps/>
   </svg>
 }

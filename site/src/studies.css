@@ -13,6 +13,8 @@ li { margin: 0 }
   transition: background .4s;
 }
 
+.too-tall { background: #9c3d2e17 }
+
 h3 { margin: 0; font-size: 1rem; font-weight: 600; letter-spacing: 0 }
 h3 i { font-weight: 400 }
 p { margin: 0; font-size: .85rem; line-height: 1.25 }

@@ -1,19 +1,22 @@
 import ./art/figure { Figure }
 import ./art/posture { Posture }
 import ./cast
+import ./game
 import ./rules/dancers { Beat, Dancer }
-import ./rules/procession { Procession }
 
-pub view Studies(procession: Procession) {
+pub view Studies() {
   <ol class="studies" aria-label="The dancers, from the leader back">
-    for place, dancer in procession.level.troupe key dancer {
-      <Study dancer={dancer} number={place + 1} beat={procession.beat()}/>
+    for place, dancer in game.procession.level.troupe key dancer {
+      <Study dancer={dancer} number={place + 1} beat={game.procession.beat()}/>
     }
   </ol>
 }
 
 view Study(dancer: Dancer, number: Int, beat: Beat) {
-  <li class="study wears-{dancer.name}">
+  <li
+    class="study wears-{dancer.name}"
+    class.too-tall={game.too_tall.any(stance => stance.dancer == dancer)}
+  >
     <svg class="portrait" viewBox="-36 -104 72 110" aria-hidden="true">
       <ellipse class="backdrop" cy="-54" rx="33" ry="47"/>
       <path class="road" d="M-22 1h44M-13 4h26"/>

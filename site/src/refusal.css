@@ -1,0 +1,7 @@
+.sketch { animation: appear .45s ease-out }
+.halo { fill: #fdf3e4e0; stroke: var(--madder); stroke-width: .7; stroke-dasharray: 2 3 }
+.pencil { opacity: .7 }
+.limit { stroke: var(--ink); stroke-width: 2; stroke-linecap: round }
+text { fill: var(--madder); font-size: 14px; font-style: italic; text-anchor: middle }
+
+@keyframes appear { from { opacity: 0 } }
