@@ -1,4 +1,4 @@
-import test_tabs { css, open_tab }
+import test_tabs { css, open_tab, wait }
 import ./playing { beat, drawn_at, lead, spot, status }
 
 with test_tabs
@@ -79,4 +79,25 @@ test "a refused step is sketched where it would have been, until the next move" 
   expect tab.texts(css(".too-tall h3")) == ["1. Odile, as the Scarlet Ibis"]
   tab.click("Undo")
   expect tab.count(css(".sketch")) == 0 and tab.count(css(".too-tall")) == 0
+}
+
+test "dancers glide between squares, unless the player has asked for less motion" {
+  is_reduced = each(false, true)
+  tab = open_tab("/")
+  tab.set_reduced_motion(is_reduced)
+  lead(tab, "e")
+  wait(150ms)
+  midway = tab.attribute(css(".dancer.odile"), "transform")
+  expect midway != spot(2, 4) and (midway == spot(3, 4)) == is_reduced
+}
+
+test "the picture catches up with a player who changes their mind in mid-stride" {
+  tab = open_tab("/")
+  lead(tab, "eeeeeee")
+  wait(1s)
+  tab.press("z")
+  tab.press("z")
+  wait(50ms)
+  lead(tab, "n")
+  expect drawn_at(tab, "odile") == spot(7, 3) and drawn_at(tab, "kwesi") == spot(7, 4)
 }

@@ -1,3 +1,4 @@
+import ./motion
 import ./plates { plates }
 import ./rules/grid { Direction }
 import ./words { Notice }
@@ -14,6 +15,8 @@ pub live too_tall = if @notice is some(:refused(direction)) {
 } else {
   []
 }
+
+task begin { motion.jump_to(@procession) }
 
 pub fn step(direction: Direction) {
   if @procession.has_arrived() { return }
@@ -34,4 +37,7 @@ pub fn start_over() {
   after_move()
 }
 
-fn after_move() { @notice = none }
+fn after_move() {
+  @notice = none
+  motion.walk(@procession)
+}

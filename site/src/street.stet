@@ -1,10 +1,10 @@
 import ./art/figure { Figure }
 import ./art/ground { Ground, Patch }
-import ./art/posture { Posture }
 import ./art/projection { center }
 import ./art/scenery { Scenery }
 import ./art/wiring { Crossings, Poles, Wires }
 import ./game
+import ./motion
 import ./refusal { WouldNotClear }
 import ./rules/grid { Direction }
 
@@ -32,13 +32,12 @@ view Trail() {
 }
 
 view Dancers() {
-  for place, dancer in game.procession.level.troupe key dancer {
-    <g
-      class="dancer {dancer.name}"
-      transform="translate({center(game.procession.square_of(place)).text()})"
-    >
+  for placement in motion.placements {
+    <g class="dancer {placement.dancer.name}" transform="translate({placement.at.text()})">
       <ellipse class="shadow" rx="19" ry="5"/>
-      <Figure dancer={dancer} posture={Posture.of(dancer.pose_on(game.procession.beat()))}/>
+      <g transform="scale({placement.facing} 1)">
+        <Figure dancer={placement.dancer} posture={placement.posture}/>
+      </g>
     </g>
   }
 }

@@ -70,3 +70,14 @@ pub fn Posture.shoulders(self) -> Point {
   radians = @lean * pi / 180.0
   point(@hip.x + 16.0 * radians.sin(), @hip.y - 16.0 * radians.cos())
 }
+
+// Lifts the front stilt and draws the back one after it, most of all halfway through a step.
+pub fn Posture.striding(self, share: F64) -> Posture {
+  lift = (share * pi).sin()
+  var posture = self
+  posture.front_leg.knee.x += 5.0 * lift
+  posture.front_leg.knee.y -= 6.0 * lift
+  posture.front_leg.tip.y -= 7.0 * lift
+  posture.back_leg.tip.x += 7.0 * lift
+  posture
+}

@@ -1,0 +1,46 @@
+import ../rules/dancers { Dancer }
+import ../rules/grid { Square }
+import ./posture { Posture }
+import ./projection { Point, center, mix }
+
+// `facing` is 1 for the right and -1 for the left, and passes between them in a turn.
+pub data Placement { key dancer: Dancer, at: Point, facing: F64, posture: Posture }
+
+// Where everyone is at a moment that may fall between beats, listed from the back of the picture.
+pub fn placements(troupe: [Dancer], trail: [Square], moment: F64) -> List<Placement> {
+  beat = moment.floor().to_int() else panic("a moment is a number")
+  share = moment - F64(beat)
+  List
+    .filled_by(troupe.size, place => {
+      dancer = troupe[place]
+      from = troupe.size + beat - place - 2
+      to = min(from + 1, trail.size - 1)
+      next_posture = Posture.of(dancer.pose_on(beat + 1))
+      Placement {
+        dancer,
+        at: center(trail[from]).mixed(center(trail[to]), share),
+        facing: mix(facing(trail, from), facing(trail, to), eased(eased(share))),
+        posture: Posture.of(dancer.pose_on(beat)).mixed(next_posture, eased(share)).striding(share),
+      }
+    })
+    .sorted_by(placement => placement.at.y)
+}
+
+// Dancers face the way that they last went across the picture.
+fn facing(trail: [Square], index: Int) -> F64 {
+  for i in reverse 1..=index {
+    if trail[i].column != trail[i - 1].column { return F64(trail[i].column - trail[i - 1].column) }
+  }
+
+  1.0
+}
+
+fn eased(share: F64) -> F64 { share * share * (3.0 - 2.0 * share) }
+
+test "on a beat, each dancer is on their square and in their pose" {
+  trail = List.filled_by(4, i => Square { column: 5 - i, row: 0 })
+  shown = placements([:odile, :kwesi], trail, 3.0)
+  expect shown.map(placement => placement.at.x) == [128.0, 192.0]
+  expect shown.map(placement => placement.posture) == [Posture.of(:bow), Posture.of(:tall)]
+  expect shown.all(placement => placement.facing == -1.0)
+}
