@@ -1,4 +1,5 @@
 import ./controls { Controls }
+import ./count { Count }
 import ./game
 import ./keys
 import ./street { Street }
@@ -18,6 +19,9 @@ view Page() {
       <Street/>
       <Controls/>
     </section>
-    <aside><Studies/></aside>
+    <aside>
+      <Studies/>
+      <Count procession={game.procession}/>
+    </aside>
   </main>
 }

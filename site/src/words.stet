@@ -1,5 +1,6 @@
 import ./cast
 import ./rules/dancers { Pose }
+import ./rules/forecast
 import ./rules/grid { Direction }
 import ./rules/procession { Procession, Stance }
 
@@ -65,4 +66,15 @@ fn progress(procession: Procession) -> Text {
     .filter(stance => procession.level.headroom(stance.square) is not none)
     .map(stance => "{cast.name(stance.dancer)} passes under the wire, {doing(stance.pose)}.")
   if passing.is_empty() { "The procession dances on." } else { passing.join(" ") }
+}
+
+pub fn crossing_advice(procession: Procession, needed: Pose) -> Text {
+  if needed == :tall { return "A high wire. Anyone passes, on any beat." }
+  distances = match forecast.openings(procession, needed) {
+    [] => return "Needs a {needed.name}, which this file can’t time."
+    [only] => only.with_noun("step", "steps")
+    [first, second, ..] => "{first} or {second} steps"
+  }
+
+  "Needs a {needed.name}. Reach it in {distances}."
 }

@@ -7,9 +7,9 @@ import ./ground { Patch }
 import ./projection { center, drawn_height }
 
 // A street square with a wire over it, and the tallest pose that passes there.
-data Crossing { square: Square, height: Int, pose: Pose }
+pub data Crossing { square: Square, height: Int, pose: Pose }
 
-fn crossings(level: Level) -> List<Crossing> {
+pub fn crossings(level: Level) -> List<Crossing> {
   level.tiles.keys().filter(square => level.is_street(square)).filter_map(square => {
     some(Crossing {
       square,

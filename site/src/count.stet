@@ -1,0 +1,68 @@
+import ./art/wiring { sign }
+import ./cast
+import ./rules/dancers { Pose }
+import ./rules/forecast
+import ./rules/procession { Procession }
+import ./words
+
+const steps_shown = 12
+const row_height = 23
+
+fn column_x(steps: Int) -> Int { 46 + steps * 23 }
+
+fn dip(pose: Pose) -> Int { Int(pose) * 8 }
+
+// Lines the dances up by square instead of by beat, so that a place for a wire shows as a column.
+pub view Count(procession: Procession) {
+  height = 24 + procession.level.troupe.size * row_height
+
+  <section class="count">
+    <h3>"The count " <i>"as each dancer will reach the squares ahead"</i></h3>
+    <svg class="chart" viewBox="0 0 336 {height}" aria-hidden="true">
+      for steps in 1..=steps_shown {
+        <g class="column needs-{forecast.tallest_on_reaching(procession, steps).name}">
+          <rect x={column_x(steps) - 10} width="20" height={height} rx="4"/>
+          <text x={column_x(steps)} y="14">"{steps}"</text>
+        </g>
+      }
+      for place in 0..procession.level.troupe.size {
+        <Contour procession={procession} place={place}/>
+      }
+    </svg>
+    <Key procession={procession}/>
+  </section>
+}
+
+view Contour(procession: Procession, place: Int) {
+  dancer = procession.level.troupe[place]
+  poses = List.filled_by(steps_shown, i => forecast.pose_on_reaching(procession, place, i + 1))
+
+  <g class="contour wears-{dancer.name}" transform="translate(0 {25 + place * row_height})">
+    <text y="7">{cast.name(dancer)}</text>
+    <polyline
+      points={List.filled_by(steps_shown, i => "{column_x(i + 1)},{dip(poses[i])}").join(" ")}
+    />
+    for i, pose in poses key i {
+      <circle
+        class={pose.name}
+        cx={column_x(i + 1)}
+        cy={dip(pose)}
+        r={if pose == :tall { 1.5 } else { 3.2 }}
+      />
+    }
+  </g>
+}
+
+// Explains each kind of marked square that this street has.
+view Key(procession: Procession) {
+  crossings = wiring.crossings(procession.level)
+
+  <ul class="key">
+    for pose in Pose.all if crossings.any(crossing => crossing.pose == pose) {
+      <li class="needs-{pose.name}">
+        <svg viewBox="-12 -12 24 24" aria-hidden="true"><path d={sign(pose)}/></svg>
+        {words.crossing_advice(procession, pose)}
+      </li>
+    }
+  </ul>
+}
