@@ -28,3 +28,13 @@ body { background: var(--desk); color: var(--ink) }
 .wears-teo { --cloth: #3c9c7a; --trim: #cbe58f; --skin: #8d5936 }
 .wears-imani { --cloth: #55569c; --trim: #c3e6e2; --skin: #613a25 }
 .wears-anselm { --cloth: #e8b02e; --trim: #d4702f; --skin: #6b412a }
+
+button { border: 1px solid var(--rule); background: #fffcf3; box-shadow: none; color: var(--ink); touch-action: manipulation }
+button:hover:enabled { border-color: var(--faded-ink) }
+button.primary { border-color: var(--madder); background: var(--madder); color: var(--paper) }
+button.ghost { border-color: transparent; background: none }
+
+/* A dialog is a loose leaf of the same book. */
+.leaf { padding: 1.5rem; outline: 3px double var(--rule); outline-offset: -.6rem; background: var(--paper); color: var(--ink) }
+.leaf header { display: flex; align-items: center; justify-content: space-between; margin-bottom: .6rem }
+.leaf h2 { margin: 0; font-size: 1.5rem; font-style: italic; font-weight: 400 }

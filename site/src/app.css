@@ -22,6 +22,7 @@ header {
 }
 
 h1 { margin: 0; font-size: 1rem; font-weight: 400; letter-spacing: .16em; text-transform: uppercase }
+nav { display: flex; flex-wrap: wrap; justify-content: center; gap: 0; margin-left: auto }
 .subtitle { margin: 0; color: var(--faded-ink); font-style: italic }
 
 /* The street takes whatever height is left, so that the controls never scroll out of sight. */
@@ -50,7 +51,8 @@ aside {
   .plate { display: block; padding: 1rem .9rem 1.5rem; outline-offset: -.4rem }
   .scene { height: auto; padding-right: 0 }
   .subtitle { display: none }
-  header { justify-content: center }
+  header { flex-direction: column }
+  nav { margin: 0 }
   h2 { font-size: 1.3rem }
   aside { padding: .6rem 0 0; border-top: 1px solid var(--rule); border-left: 0 }
 }

@@ -1,7 +1,10 @@
+import icons { Icon }
+import ./contents { Contents }
 import ./controls { Controls }
 import ./count { Count }
 import ./game
 import ./keys
+import ./plates { plates }
 import ./street { Street }
 import ./studies { Studies }
 
@@ -10,6 +13,7 @@ view Page() {
     <header>
       <h1>"Low Wires, Tall Dancers"</h1>
       <p class="subtitle">"A field guide to the Carnival road"</p>
+      <Navigation/>
     </header>
     <section class="scene">
       <hgroup>
@@ -24,4 +28,29 @@ view Page() {
       <Count procession={game.procession}/>
     </aside>
   </main>
+}
+
+view Navigation() {
+  var shows_contents = false
+
+  <nav>
+    <button
+      class="ghost icon"
+      aria-label="Previous plate"
+      disabled={game.plate_index == 0}
+      on.click={game.turn_to(game.plate_index - 1)}
+    >
+      <Icon name={icons.chevron_left}/>
+    </button>
+    <button class="ghost" on.click={@shows_contents = true}>"All plates"</button>
+    <button
+      class="ghost icon"
+      aria-label="Next plate"
+      disabled={game.plate_index == plates.size - 1}
+      on.click={game.turn_to(game.plate_index + 1)}
+    >
+      <Icon name={icons.chevron_right}/>
+    </button>
+  </nav>
+  if @shows_contents { <Contents on.close={@shows_contents = false}/> }
 }

@@ -6,8 +6,6 @@
 }
 
 p { margin: 0; text-align: center }
-button { border-color: var(--rule); background: #fffcf3; box-shadow: none; touch-action: manipulation }
-button:hover:enabled { border-color: var(--faded-ink) }
 
 .beat { grid-area: beat; color: var(--faded-ink); font-variant: small-caps; letter-spacing: .1em }
 .beat b { display: block; color: var(--ink); font-size: 2.6rem; font-weight: 400; letter-spacing: 0; line-height: 1 }

@@ -16,7 +16,14 @@ pub live too_tall = if @notice is some(:refused(direction)) {
   []
 }
 
-task begin { motion.jump_to(@procession) }
+task begin { turn_to(0) }
+
+pub fn turn_to(index: Int) {
+  @plate_index = index
+  @procession = @plate.puzzle.opening
+  @notice = none
+  motion.jump_to(@procession)
+}
 
 pub fn step(direction: Direction) {
   if @procession.has_arrived() { return }

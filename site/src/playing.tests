@@ -24,3 +24,8 @@ pub fn drawn_at(tab: BrowserTab, name: Str) -> Text? {
 
 // Where a square should be drawn.
 pub fn spot(column: Int, row: Int) -> Text { "translate({column * 64 - row * 19}.0 {row * 54}.0)" }
+
+pub fn turn_to(tab: BrowserTab, title: Str) {
+  tab.click("All plates")
+  tab.click(css(".entry i", text: title))
+}
