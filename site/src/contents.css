@@ -15,3 +15,6 @@
 
 .entry[aria-current] { border-color: var(--rule); background: #fffcf3 }
 .entry svg { width: 100%; height: auto; aspect-ratio: 8 / 5 }
+
+.standing { color: var(--faded-ink); font-size: .82rem }
+.danced { color: var(--madder) }

@@ -3,6 +3,7 @@ import ./art/ground { Ground }
 import ./art/projection
 import ./art/wiring { Poles, Wires }
 import ./game
+import ./notebook
 import ./plates { Plate, plates }
 
 pub view Contents(on.close) {
@@ -41,5 +42,18 @@ view Entry(plate: Plate, is_open: Bool, on.choose) {
       <Wires level={level}/>
     </svg>
     <span class="title">"{plate.numeral}. " <i>{plate.title}</i></span>
+    <Standing plate={plate}/>
   </button>
+}
+
+view Standing(plate: Plate) {
+  best = notebook.best_beat(plate.numeral)
+
+  <span class="standing" class.danced={best is not none}>
+    match best {
+      none => "Not yet danced"
+      some(beat) if beat == plate.puzzle.solution.beat() => "✦ Danced in {beat}, the fewest"
+      some(beat) => "Danced in {beat} beats"
+    }
+  </span>
 }

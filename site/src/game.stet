@@ -1,4 +1,5 @@
 import ./motion
+import ./notebook
 import ./plates { plates }
 import ./rules/grid { Direction }
 import ./words { Notice }
@@ -16,11 +17,19 @@ pub live too_tall = if @notice is some(:refused(direction)) {
   []
 }
 
-task begin { turn_to(0) }
+task begin {
+  open(plates.find_where(other => other.numeral == notebook.bookmark()) else 0)
+}
 
 pub fn turn_to(index: Int) {
+  open(index)
+  notebook.move_bookmark(@plate.numeral)
+}
+
+fn open(index: Int) {
   @plate_index = index
   @procession = @plate.puzzle.opening
+  @procession.follow(notebook.route(@plate.numeral))
   @notice = none
   motion.jump_to(@procession)
 }
@@ -46,5 +55,6 @@ pub fn start_over() {
 
 fn after_move() {
   @notice = none
+  notebook.record(@plate.numeral, @procession)
   motion.walk(@procession)
 }

@@ -1,0 +1,64 @@
+import test_tabs { css, open_tab }
+import ./playing { beat, drawn_at, lead, spot }
+
+with test_tabs
+
+test "the open plate and each route outlast a reload" {
+  tab = open_tab("/")
+  lead(tab, "eee")
+  tab.click("Next plate")
+  lead(tab, "eenn")
+  tab.click("Undo")
+  tab.reload()
+  expect beat(tab) == 4 and drawn_at(tab, "odile") == spot(3, 2)
+  tab.click("Previous plate")
+  tab.click("Undo")
+  expect beat(tab) == 3 and drawn_at(tab, "odile") == spot(4, 4)
+}
+
+test "the list keeps the earliest finish, even after a slower one" {
+  tab = open_tab("/")
+  slower = "eeeennwwsseennwwsseennwwsseennwwsseeeeeee"
+  tab.click("Next plate")
+  var standings = List<Text>()
+  for way in [slower, "eeeennwwsseeeeeee", slower] {
+    lead(tab, way)
+    tab.click("Start over")
+    tab.click("All plates")
+    expect tab.texts(css(".standing"))[0] == "Not yet danced"
+    standings.push(tab.texts(css(".standing"))[1])
+    tab.click("Close")
+  }
+
+  expect standings
+    == ["Danced in 42 beats", "✦ Danced in 18, the fewest", "✦ Danced in 18, the fewest"]
+}
+
+test "a saved route can't take anyone through a wire" {
+  tab = open_tab("/")
+  steps = `"east","east","east","east","east","north","north","north","north"`
+  tab.store(:local, "low-wires", `{"bookmark":"XL","routes":{"I":[` + steps + `]}}`)
+  tab.reload()
+  expect beat(tab) == 7
+}
+
+test "the game plays on when its notes can't be read or written" {
+  tab = open_tab("/")
+  tab.store(:local, "low-wires", "smudged")
+  tab.set_storage_full(true)
+  tab.reload()
+  tab.click("Next plate")
+  lead(tab, "ee")
+  expect beat(tab) == 3 and drawn_at(tab, "odile") == spot(3, 3)
+}
+
+test "two tabs on different plates both keep their routes" {
+  (first, second) = (open_tab("/"), open_tab("/"))
+  second.click("Next plate")
+  lead(first, "e")
+  lead(second, "eee")
+  lead(first, "e")
+  first.click("Next plate")
+  second.click("Previous plate")
+  expect beat(first) == 4 and beat(second) == 3
+}
