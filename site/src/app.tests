@@ -115,3 +115,15 @@ test "the count shows how far off a low wire has to be" {
   expect tab.count(css(".column.needs-bow")) == 0
   expect tab.texts(css(".key .needs-bow")) == ["Needs a bow. Reach it in 23 or 59 steps."]
 }
+
+test "a hint marks the next step, or says how far to undo" {
+  tab = open_tab("/")
+  lead(tab, "eeeeen")
+  tab.click("Hint")
+  expect status(tab) == "There’s no way through from here. Undo 1 step."
+  tab.press("z")
+  tab.press("h")
+  expect status(tab) == "Go east. From here, the arch can be reached in 8 steps."
+  tab.click(css(".hinted"))
+  expect drawn_at(tab, "odile") == spot(8, 4) and tab.count(css(".hinted")) == 0
+}

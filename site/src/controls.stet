@@ -16,6 +16,7 @@ pub view Controls() {
         <Icon name={icons.undo_2}/>"Undo"
       </button>
       <button disabled={@is_at_start} on.click={game.start_over()}>"Start over"</button>
+      <button on.click={game.ask_for_hint()}>"Hint"</button>
     </div>
     <Compass/>
   </div>

@@ -2,6 +2,7 @@ import ./motion
 import ./notebook
 import ./plates { plates }
 import ./rules/grid { Direction }
+import ./rules/solver
 import ./words { Notice }
 
 pub var plate_index = 0
@@ -51,6 +52,10 @@ pub fn undo() {
 pub fn start_over() {
   @procession = @plate.puzzle.opening
   after_move()
+}
+
+pub fn ask_for_hint() {
+  if solver.hint(@procession) is some(hint) { @notice = :hint(hint) }
 }
 
 fn after_move() {

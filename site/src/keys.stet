@@ -2,7 +2,7 @@ import widgets/shortcuts { Command }
 import ./game
 import ./rules/grid { Direction }
 
-pub type Move = step(Direction) | undo | start_over
+pub type Move = step(Direction) | undo | start_over | hint
 
 pub const commands: List<Command<Move>> = [
   Command { id: Move.step(:north), label: "Step north", keys: "up" },
@@ -11,6 +11,7 @@ pub const commands: List<Command<Move>> = [
   Command { id: Move.step(:west), label: "Step west", keys: "left" },
   Command { id: Move.undo, label: "Undo", keys: "z" },
   Command { id: Move.start_over, label: "Start over", keys: "r" },
+  Command { id: Move.hint, label: "Hint", keys: "h" },
 ]
 
 // These work too, but the help doesn't need to list them.
@@ -27,5 +28,6 @@ pub fn press(event: KeyEvent) {
     :step(direction) => game.step(direction)
     :undo => game.undo()
     :start_over => game.start_over()
+    :hint => game.ask_for_hint()
   }
 }

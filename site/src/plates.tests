@@ -1,5 +1,6 @@
 import ./rules/dancers { Pose }
 import ./rules/level { Tile }
+import ./rules/solver
 
 // These came from a separate solver, which followed only the leader and was written in Python.
 test "each plate's earliest finish is the known one" {
@@ -30,4 +31,17 @@ test "on every plate, the wires rule out the direct way" {
   unwired =
     Puzzle.of(Level { ..puzzle.opening.level, wires: [] }) else panic("it has a way through")
   expect unwired.solution.beat() < puzzle.solution.beat()
+}
+
+test "hints lead home from wherever a player has wandered" (plate: u8, wandering: [Direction; 60]) {
+  var procession = plates[Int(plate) % plates.size].puzzle.opening
+  for direction in wandering { _ = procession.step(direction) }
+  if solver.hint(procession) is some(:undo(beats)) {
+    for _ in 0..beats { procession.undo() }
+  }
+
+  if procession.has_arrived() { return }
+  some(:go(direction, steps_left)) = solver.hint(procession) else panic("there should be a way on")
+  expect procession.step(direction)
+  expect solver.solve(procession)?.beat() == procession.beat() + steps_left - 1
 }

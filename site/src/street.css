@@ -8,3 +8,6 @@
 .next path { fill: none; stroke-width: 1.5; stroke-linecap: round; stroke-linejoin: round }
 .target { fill: transparent; stroke-dasharray: 4 3; transition: fill .2s }
 .next:hover .target { fill: #9c3d2e1f }
+.hinted .target { fill: #9c3d2e33; stroke-dasharray: none }
+.hinted circle { fill: var(--madder) }
+.hinted path { stroke: var(--paper) }

@@ -47,7 +47,12 @@ view NextSteps() {
   for direction in Direction.all if game.procession.is_open(direction) {
     square = game.procession.square_of(0).toward(direction)
     edge = center(square).mixed(center(game.procession.square_of(0)), 0.38)
-    <g class="next {direction.name}" role="presentation" on.click={game.step(direction)}>
+    <g
+      class="next {direction.name}"
+      class.hinted={game.notice is some(:hint(:go(way, _))) and way == direction}
+      role="presentation"
+      on.click={game.step(direction)}
+    >
       <Patch class="target" square={square} size={0.94}/>
       <g transform="translate({edge.text()}) rotate({Int(direction) * 90})">
         <circle r="8.5"/>

@@ -3,9 +3,10 @@ import ./rules/dancers { Pose }
 import ./rules/forecast
 import ./rules/grid { Direction }
 import ./rules/procession { Procession, Stance }
+import ./rules/solver { Hint }
 
 // The answer to something that the player tried, which lasts until the next move.
-pub type Notice = refused(Direction) | closed(Direction)
+pub type Notice = refused(Direction) | closed(Direction) | hint(Hint)
 
 // Heights are given to the nearest tenth of a meter.
 pub fn meters(centimeters: Int) -> Text {
@@ -14,6 +15,8 @@ pub fn meters(centimeters: Int) -> Text {
 }
 
 expect meters(360) == "3.6 m" and meters(325) == "3.3 m" and meters(297) == "3.0 m"
+
+fn steps(count: Int) -> Text { count.with_noun("step", "steps") }
 
 table doing(pose: Pose) -> Str {
   :tall  => "standing tall"
@@ -26,6 +29,9 @@ pub fn commentary(procession: Procession, notice: Notice?) -> Text {
   match notice {
     some(:refused(direction)) => refusal(procession, direction)
     some(:closed(direction)) => closed_way(procession, direction)
+    some(:hint(:go(direction, steps_left))) =>
+      "Go {direction.name}. From here, the arch can be reached in {steps(steps_left)}."
+    some(:hint(:undo(beats))) => "There’s no way through from here. Undo {steps(beats)}."
     none => progress(procession)
   }
 }
@@ -72,7 +78,7 @@ pub fn crossing_advice(procession: Procession, needed: Pose) -> Text {
   if needed == :tall { return "A high wire. Anyone passes, on any beat." }
   distances = match forecast.openings(procession, needed) {
     [] => return "Needs a {needed.name}, which this file can’t time."
-    [only] => only.with_noun("step", "steps")
+    [only] => steps(only)
     [first, second, ..] => "{first} or {second} steps"
   }
 

@@ -25,12 +25,13 @@ fn situation(procession: Procession) -> (List<Square>, Int) {
   (file, procession.beat() % common_period)
 }
 
-pub type Hint = go(Direction) | undo(beats: Int)
+pub type Hint = go(direction: Direction, steps_left: Int) | undo(beats: Int)
 
 // The next step of the quickest way on. If there's no way on, it's how far back the last one was.
 pub fn hint(procession: Procession) -> Hint? {
   if solve(procession) is some(finished) {
-    return :go(try finished.route().get(procession.beat() - 1))
+    direction = try finished.route().get(procession.beat() - 1)
+    return :go(direction, finished.beat() - procession.beat())
   }
 
   var earlier = copy procession

@@ -27,7 +27,7 @@ test "no detour helps a leader who only bows on even beats to reach an odd squar
 test "a hint gives the next step, or how far to go back" {
   var procession = fountain([:odile, :kwesi])
   procession.follow([:east, :east, :east, :east])
-  expect hint(procession) == Hint.go(:north)
+  expect hint(procession) == Hint.go(:north, 11)
   procession.follow([:east])
   expect hint(procession) == Hint.undo(1)
 }
