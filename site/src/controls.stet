@@ -1,24 +1,39 @@
 import icons { Icon }
 import ./game
+import ./motion
+import ./plates { plates }
 import ./rules/grid { Direction }
 import ./words
 
 pub view Controls() {
+  <div class="controls">
+    <p class="beat">"Beat " <b>"{game.shown_beat}"</b></p>
+    <p role="status" class.refused={not game.too_tall.is_empty()}>
+      {words.commentary(game.procession, game.notice, game.plate.puzzle.solution.beat())}
+    </p>
+    <Actions/>
+    <Compass/>
+  </div>
+}
+
+view Actions() {
   live is_at_start = game.procession.beat() == 1
 
-  <div class="controls">
-    <p class="beat">"Beat " <b>"{game.procession.beat()}"</b></p>
-    <p role="status" class.refused={not game.too_tall.is_empty()}>
-      {words.commentary(game.procession, game.notice)}
-    </p>
-    <div class="actions">
-      <button disabled={@is_at_start} on.click={game.undo()}>
-        <Icon name={icons.undo_2}/>"Undo"
-      </button>
-      <button disabled={@is_at_start} on.click={game.start_over()}>"Start over"</button>
+  <div class="actions">
+    <button disabled={@is_at_start} on.click={game.undo()}>
+      <Icon name={icons.undo_2}/>"Undo"
+    </button>
+    <button disabled={@is_at_start} on.click={game.start_over()}>"Start over"</button>
+    if game.procession.has_arrived() {
+      <button on.click={motion.replay(game.procession)}>"Watch again"</button>
+      if plates.get(game.plate_index + 1) is some(next) {
+        <button class="primary" on.click={game.turn_to(game.plate_index + 1)}>
+          "On to Plate {next.numeral}"
+        </button>
+      }
+    } else {
       <button on.click={game.ask_for_hint()}>"Hint"</button>
-    </div>
-    <Compass/>
+    }
   </div>
 }
 

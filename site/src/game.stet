@@ -10,6 +10,7 @@ pub var procession = plates[0].puzzle.opening
 pub var notice: Notice? = none
 
 pub live plate = plates[@plate_index]
+pub live shown_beat = motion.parade_beat else @procession.beat()
 
 // The dancers who wouldn't have cleared the wires, while a refused step is being shown.
 pub live too_tall = if @notice is some(:refused(direction)) {

@@ -1,21 +1,34 @@
 // The picture follows a little behind the game, so a quick player never has to wait for it.
 import ./art/choreography
-import ./rules/dancers { Dancer }
+import ./rules/dancers { Beat, Dancer }
 import ./rules/grid { Square }
 import ./rules/procession { Procession }
 
 // Speeds are in beats a second.
 const walking_speed = 2.8
+const parade_speed = 2.2
+
+// The dancers fade out at the arch for this long, and then fade in at the start.
+const interval = 700ms
 
 // After an undo, this trail is longer than the game's, so that the dancers can walk back along it.
 var trail: List<Square> = []
 var troupe: List<Dancer> = []
 var moment = 1.0
+pub var is_offstage = false
 
 pub live placements = choreography.placements(@troupe, @trail, @moment)
 
+// The beat that the parade has reached, while there is one.
+pub live parade_beat = if parade.running {
+  Beat.of(@moment.round().to_int_clamped(1, @trail.size))
+} else {
+  none
+}
+
 pub fn jump_to(procession: Procession) {
   walk.stop()
+  end_parade()
   @troupe = procession.level.troupe
   @trail = procession.trail
   @moment = F64(procession.beat())
@@ -24,8 +37,35 @@ pub fn jump_to(procession: Procession) {
 pub action walk(procession: Procession) {
   restart if running
 
+  end_parade()
   adopt_trail(procession)
-  await glide(F64(procession.beat()))
+  if prefers_stillness() { @moment = F64(procession.beat()) }
+  await move_to(F64(procession.beat()), walking_speed, hurry: 4.0)
+  if procession.has_arrived() and not prefers_stillness() { parade(procession.beat(), interval) }
+}
+
+pub fn replay(procession: Procession) {
+  jump_to(procession)
+  parade(procession.beat(), 0s)
+}
+
+// Dances the whole route at one even pace.
+action parade(last_beat: Beat, delay: Duration) {
+  restart if running
+
+  if delay > 0s {
+    @is_offstage = true
+    await sleep(delay)
+    @is_offstage = false
+  }
+
+  @moment = 1.0
+  await move_to(F64(last_beat), parade_speed)
+}
+
+fn end_parade() {
+  parade.stop()
+  @is_offstage = false
 }
 
 // If the new trail branches off from the old one, the picture goes back to the fork.
@@ -39,13 +79,12 @@ fn adopt_trail(procession: Procession) {
   }
 }
 
-// The further behind the picture is, the faster it catches up.
-fn glide(target: F64) {
-  if prefers_stillness() { @moment = target }
+// With some `hurry`, the further behind the picture is, the faster it catches up.
+fn move_to(target: F64, speed: F64, hurry: F64 = 0.0) {
   var last_frame = await Window.next_frame()
   while @moment != target {
     now = await Window.next_frame()
-    reach = max(walking_speed, 4.0 * (target - @moment).abs()) * seconds_between(last_frame, now)
+    reach = max(speed, hurry * (target - @moment).abs()) * seconds_between(last_frame, now)
     @moment = target.clamp(@moment - reach, @moment + reach)
     last_frame = now
   }

@@ -1,5 +1,6 @@
 import ./art/figure { Figure }
 import ./art/ground { Ground, Patch }
+import ./art/petals { Petals }
 import ./art/projection { center }
 import ./art/scenery { Scenery }
 import ./art/wiring { Crossings, Poles, Wires }
@@ -15,9 +16,10 @@ pub view Street() {
     <Ground level={@level}/>
     <Crossings level={@level}/>
     <Trail/>
+    if game.procession.has_arrived() { <Petals trail={game.procession.trail}/> }
     <Scenery level={@level}/>
     <Poles level={@level}/>
-    <Dancers/>
+    <g class="troupe" class.offstage={motion.is_offstage}><Dancers/></g>
     <Wires level={@level}/>
     for stance in game.too_tall { <WouldNotClear level={@level} stance={stance}/> }
     <NextSteps/>

@@ -1,5 +1,5 @@
 import ./cast
-import ./rules/dancers { Pose }
+import ./rules/dancers { Beat, Pose }
 import ./rules/forecast
 import ./rules/grid { Direction }
 import ./rules/procession { Procession, Stance }
@@ -25,7 +25,8 @@ table doing(pose: Pose) -> Str {
 }
 
 // The sentence under the picture.
-pub fn commentary(procession: Procession, notice: Notice?) -> Text {
+pub fn commentary(procession: Procession, notice: Notice?, earliest_finish: Beat) -> Text {
+  if procession.has_arrived() { return arrival(procession.beat(), earliest_finish) }
   match notice {
     some(:refused(direction)) => refusal(procession, direction)
     some(:closed(direction)) => closed_way(procession, direction)
@@ -34,6 +35,16 @@ pub fn commentary(procession: Procession, notice: Notice?) -> Text {
     some(:hint(:undo(beats))) => "There’s no way through from here. Undo {steps(beats)}."
     none => progress(procession)
   }
+}
+
+fn arrival(beat: Beat, earliest: Beat) -> Text {
+  comparison = if beat == earliest {
+    "There’s no quicker way."
+  } else {
+    "It can be danced in {earliest}."
+  }
+
+  "Everyone is through in {beat} beats, and nobody changed a step. {comparison}"
 }
 
 fn refusal(procession: Procession, direction: Direction) -> Text {
@@ -59,7 +70,6 @@ fn closed_way(procession: Procession, direction: Direction) -> Text {
 }
 
 fn progress(procession: Procession) -> Text {
-  if procession.has_arrived() { return "Everyone is through, and nobody changed a step." }
   if procession.beat() == 1 {
     return "Lead them to the flowered arch, a square to a beat. Choose a marked square, or use the arrow keys."
   }

@@ -1,0 +1,57 @@
+import test_tabs { css, open_tab, wait }
+import ./plates { plates }
+import ./playing { beat, drawn_at, lead, spot, status, turn_to }
+
+with test_tabs
+
+const first_solution = "eeeeeeennnwwn"
+
+test "a solved plate is danced again from the start, without a pause" {
+  tab = open_tab("/")
+  tab.set_frame_rate(20)
+  lead(tab, first_solution)
+  wait(3s)
+  var places = Set<Text?>()
+  for _ in 0..20 {
+    wait(100ms)
+    expect places.add(tab.attribute(css(".dancer.odile"), "transform"))
+    expect (beat(tab) else 14) < 14
+  }
+
+  wait(4s)
+  expect beat(tab) == 14 and drawn_at(tab, "odile") == spot(7, 0)
+  tab.click("Watch again")
+  expect beat(tab) == 1
+}
+
+test "the parade stops for an undo, a fresh start or another plate" {
+  tab = open_tab("/")
+  tab.set_frame_rate(10)
+  lead(tab, first_solution)
+  wait(each(0s, 1200ms, 4s))
+  (button, count, place) =
+    each(("Undo", 13, spot(7, 1)), ("Start over", 1, spot(2, 4)), ("On to Plate II", 1, spot(1, 3)))
+  tab.click(button)
+  for _ in 0..3 {
+    expect beat(tab) == count and drawn_at(tab, "odile") == place
+  }
+}
+
+test "a slower finish is told that there's a quicker one, and can't step on" {
+  tab = open_tab("/")
+  tab.click("Next plate")
+  lead(tab, "eeee{"nnwwssee".repeat(4)}eeeee" + "wn")
+  expect status(tab)
+    == "Everyone is through in 42 beats, and nobody changed a step. It can be danced in 18."
+}
+
+test "every plate can be played to its end" {
+  index = each(0..plates.size)
+  solution = plates[index].puzzle.solution
+  tab = open_tab("/")
+  turn_to(tab, plates[index].title)
+  for direction in solution.route() { tab.click(css(".next.{direction.name}")) }
+  expect status(tab)
+    == "Everyone is through in {solution.beat()} beats, and nobody changed a step. There’s no quicker way."
+  expect tab.count(css(".actions .primary")) == if index < 11 { 1 } else { 0 }
+}
