@@ -1,4 +1,5 @@
 import icons { Icon }
+import ./band
 import ./contents { Contents }
 import ./controls { Controls }
 import ./count { Count }
@@ -50,6 +51,15 @@ view Navigation() {
       on.click={game.turn_to(game.plate_index + 1)}
     >
       <Icon name={icons.chevron_right}/>
+    </button>
+    <button
+      class="ghost icon"
+      aria-label="Steel pan"
+      title="Steel pan"
+      aria-pressed={band.is_playing}
+      on.click={band.toggle()}
+    >
+      <Icon name={if band.is_playing { icons.volume_2 } else { icons.volume_x }}/>
     </button>
   </nav>
   if @shows_contents { <Contents on.close={@shows_contents = false}/> }

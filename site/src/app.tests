@@ -127,3 +127,12 @@ test "a hint marks the next step, or says how far to undo" {
   tab.click(css(".hinted"))
   expect drawn_at(tab, "odile") == spot(8, 4) and tab.count(css(".hinted")) == 0
 }
+
+test "the steel pan is off until it's asked for, and the dance goes on with it" {
+  tab = open_tab("/")
+  expect tab.attribute("Steel pan", "aria-pressed") == "false"
+  tab.click("Steel pan")
+  lead(tab, "eee")
+  expect tab.attribute("Steel pan", "aria-pressed") == "true"
+  expect drawn_at(tab, "odile") == spot(5, 4)
+}

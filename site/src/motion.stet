@@ -1,5 +1,6 @@
 // The picture follows a little behind the game, so a quick player never has to wait for it.
 import ./art/choreography
+import ./band
 import ./rules/dancers { Beat, Dancer }
 import ./rules/grid { Square }
 import ./rules/procession { Procession }
@@ -39,9 +40,14 @@ pub action walk(procession: Procession) {
 
   end_parade()
   adopt_trail(procession)
-  if prefers_stillness() { @moment = F64(procession.beat()) }
+  if prefers_stillness() {
+    if procession.beat() > latest_beat() { band.play(@troupe, procession.beat()) }
+    @moment = F64(procession.beat())
+    return
+  }
+
   await move_to(F64(procession.beat()), walking_speed, hurry: 4.0)
-  if procession.has_arrived() and not prefers_stillness() { parade(procession.beat(), interval) }
+  if procession.has_arrived() { parade(procession.beat(), interval) }
 }
 
 pub fn replay(procession: Procession) {
@@ -85,10 +91,14 @@ fn move_to(target: F64, speed: F64, hurry: F64 = 0.0) {
   while @moment != target {
     now = await Window.next_frame()
     reach = max(speed, hurry * (target - @moment).abs()) * seconds_between(last_frame, now)
+    last_beat = latest_beat()
     @moment = target.clamp(@moment - reach, @moment + reach)
+    if latest_beat() > last_beat { band.play(@troupe, latest_beat()) }
     last_frame = now
   }
 }
+
+fn latest_beat() -> Beat { @moment.floor().to_int_clamped(1, @trail.size) }
 
 // A hidden tab gets no frames, so a long gap counts as a short one.
 fn seconds_between(earlier: F64, later: F64) -> F64 { (later - earlier).clamp(0.0, 100.0) / 1000.0 }
