@@ -6,6 +6,7 @@ import ./count { Count }
 import ./game
 import ./keys
 import ./plates { plates }
+import ./preface { Preface }
 import ./street { Street }
 import ./studies { Studies }
 
@@ -33,8 +34,10 @@ view Page() {
 
 view Navigation() {
   var shows_contents = false
+  var shows_preface = false
 
   <nav>
+    <button class="ghost" on.click={@shows_preface = true}>"How to play"</button>
     <button
       class="ghost icon"
       aria-label="Previous plate"
@@ -62,5 +65,6 @@ view Navigation() {
       <Icon name={if band.is_playing { icons.volume_2 } else { icons.volume_x }}/>
     </button>
   </nav>
+  if @shows_preface { <Preface on.close={@shows_preface = false}/> }
   if @shows_contents { <Contents on.close={@shows_contents = false}/> }
 }

@@ -136,3 +136,13 @@ test "the steel pan is off until it's asked for, and the dance goes on with it" 
   expect tab.attribute("Steel pan", "aria-pressed") == "true"
   expect drawn_at(tab, "odile") == spot(5, 4)
 }
+
+test "the help gives each pose's height, and leaves the game as it was" {
+  tab = open_tab("/")
+  lead(tab, "e")
+  tab.click("How to play")
+  expect tab.texts(css(".preface text")) == ["tall, 4.0 m", "bow, 3.2 m", "sweep, 2.4 m"]
+  tab.press("r")
+  tab.click("Close")
+  expect beat(tab) == 2 and tab.count(css(".preface")) == 0
+}
