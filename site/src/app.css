@@ -36,7 +36,7 @@ nav { display: flex; flex-wrap: wrap; justify-content: center; gap: 0; margin-le
 hgroup { display: block; text-align: center }
 h2 { margin: 0; font-size: 1.6rem; font-style: italic; font-weight: 400; letter-spacing: 0 }
 .numeral { color: var(--madder); font-style: normal; font-variant: small-caps }
-hgroup p { margin: .1rem 0 0; color: var(--faded-ink); font-size: 1rem; line-height: 1.3 }
+hgroup p { margin: .1rem 0 0; color: var(--faded-ink); font-size: 1rem; line-height: 1.3; text-wrap: balance }
 
 aside {
   display: flex;

@@ -5,7 +5,7 @@
   gap: .3rem 1rem;
 }
 
-p { margin: 0; text-align: center }
+p { margin: 0; text-align: center; text-wrap: balance }
 
 .beat { grid-area: beat; color: var(--faded-ink); font-variant: small-caps; letter-spacing: .1em }
 .beat b { display: block; color: var(--ink); font-size: 2.6rem; font-weight: 400; letter-spacing: 0; line-height: 1 }

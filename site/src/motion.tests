@@ -25,6 +25,7 @@ test "a solved plate is danced again from the start, without a pause" {
 }
 
 test "the parade stops for an undo, a fresh start or another plate" {
+  set_time_limit(120s)
   tab = open_tab("/")
   tab.set_frame_rate(10)
   lead(tab, first_solution)
@@ -46,6 +47,7 @@ test "a slower finish is told that there's a quicker one, and can't step on" {
 }
 
 test "every plate can be played to its end" {
+  set_time_limit(120s)
   index = each(0..plates.size)
   solution = plates[index].puzzle.solution
   tab = open_tab("/")

@@ -18,8 +18,8 @@ pub const plates: List<Plate> = [
   Plate {
     numeral: "I",
     title: "Beside the Pole",
-    note: "The first wire meets every dancer at their bow. The second won’t, but it hangs high "
-      + "beside its pole.",
+    note: "These dancers never change their steps for a wire. The first one happens to meet each "
+      + "of them as they dip. The second won’t, but it hangs high beside its pole.",
     puzzle: solved(
       [:odile, :kwesi, :marisol],
       [wire(4, 2, :south, 4, 200), wire(4, 2, :east, 6, 225)],
@@ -115,8 +115,7 @@ pub const plates: List<Plate> = [
   Plate {
     numeral: "VII",
     title: "The Four Bridges",
-    note: "The wires follow the canals, so every bridge is a crossing, and each asks for its "
-      + "own moment.",
+    note: "The wires follow the canals. Odile bows but never sweeps, so one bridge isn’t for her.",
     puzzle: solved(
       [:odile, :anselm, :imani],
       [wire(3, 0, :south, 7, 280), wire(8, 0, :south, 7, 225)],
@@ -206,7 +205,7 @@ pub const plates: List<Plate> = [
   Plate {
     numeral: "XII",
     title: "Last Lap",
-    note: "The whole band is out, and the light is going. Take them the long way, and bring "
+    note: "Four dancers, and the last road of Carnival. Take them the long way, and bring "
       + "them home.",
     puzzle: solved(
       [:odile, :imani, :kwesi, :marisol],

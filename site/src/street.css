@@ -1,6 +1,7 @@
 .street { display: block; width: 100%; height: 100%; user-select: none; touch-action: manipulation }
 
 .troupe { transition: opacity .3s }
+.waiting { opacity: .45 }
 .offstage { opacity: 0; transition-delay: .35s }
 .shadow { fill: #5b4a3a26 }
 .trail { fill: none; stroke: var(--madder); stroke-width: 3; stroke-dasharray: .1 9; stroke-linecap: round; opacity: .4 }

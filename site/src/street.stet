@@ -1,5 +1,6 @@
 import ./art/figure { Figure }
 import ./art/ground { Ground, Patch }
+import ./art/horizon { Horizon }
 import ./art/petals { Petals }
 import ./art/projection { center }
 import ./art/scenery { Scenery }
@@ -13,13 +14,20 @@ pub view Street() {
   live level = game.plate.puzzle.opening.level
 
   <svg class="street" viewBox={projection.view_box(@level)} role="img" aria-label="The street">
+    <Horizon columns={@level.columns}/>
     <Ground level={@level}/>
     <Crossings level={@level}/>
     <Trail/>
     if game.procession.has_arrived() { <Petals trail={game.procession.trail}/> }
     <Scenery level={@level}/>
     <Poles level={@level}/>
-    <g class="troupe" class.offstage={motion.is_offstage}><Dancers/></g>
+    <g
+      class="troupe"
+      class.waiting={not game.too_tall.is_empty()}
+      class.offstage={motion.is_offstage}
+    >
+      <Dancers/>
+    </g>
     <Wires level={@level}/>
     for stance in game.too_tall { <WouldNotClear level={@level} stance={stance}/> }
     <NextSteps/>

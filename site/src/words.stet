@@ -71,7 +71,8 @@ fn closed_way(procession: Procession, direction: Direction) -> Text {
 
 fn progress(procession: Procession) -> Text {
   if procession.beat() == 1 {
-    return "Lead them to the flowered arch, a square to a beat. Choose a marked square, or use the arrow keys."
+    return "Lead them to the flowered arch, a square to a beat. "
+      + "Choose an arrow on the road, or use the arrow keys."
   }
 
   if not Direction.all.any(way => procession.is_open(way)) {

@@ -22,5 +22,7 @@
 .pool { fill: #b4d9dc }
 .ripples { fill: none; stroke: #6ba3ad; stroke-width: 1 }
 .grass { fill: none; stroke: #9bad7f }
-.welcome { fill: #cfe3c4; stroke: #6f9468 }
-.star { fill: #fffcf2; stroke: #6f9468 }
+.welcome, .arch { fill: #5f9a72; stroke: #39634a }
+.star { fill: #fffcf2; stroke: none }
+.garland-0 .blossom { fill: #dd5a48 }
+.garland-1 .blossom { fill: #f0bc3c }

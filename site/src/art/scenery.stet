@@ -109,7 +109,7 @@ view Fountain() {
 }
 
 view Bridge() {
-  for y in [-25, 26] {
+  for y in [-25, 32] {
     <path
       class="wood"
       transform="translate({-y / 3} {y})"
@@ -121,11 +121,11 @@ view Bridge() {
 view Gate() {
   <ellipse class="welcome" rx="23" ry="16"/>
   <path class="star" d="M0 -11l4 8l12 3l-12 3l-4 8l-4 -8l-12 -3l12 -3z"/>
-  <path class="wood" d="M-30 0v-88a30 27 0 0 1 60 0v88h-3v-88a27 24 0 0 0 -54 0v88z"/>
+  <path class="arch" d="M-30 0v-88a30 27 0 0 1 60 0v88h-3v-88a27 24 0 0 0 -54 0v88z"/>
   for i in 0..11 {
-    <g class="tint-{i % 5}" transform="translate(0 -86) rotate({i * 20 - 100})">
+    <g class="garland-{i % 2}" transform="translate(0 -86) rotate({i * 20 - 100})">
       <path class="frond" d="M0 -29q-5 -8 0 -15q5 7 0 15z"/>
-      <circle class="wall" cy="-28" r="4.6"/>
+      <circle class="blossom" cy="-28" r="4.6"/>
     </g>
   }
 }
