@@ -146,3 +146,11 @@ test "the help gives each pose's height, and leaves the game as it was" {
   tab.click("Close")
   expect beat(tab) == 2 and tab.count(css(".preface")) == 0
 }
+
+test "the picture is described in words" {
+  tab = open_tab("/")
+  lead(tab, "e")
+  expect tab.attribute(css(".street"), "aria-label")
+    == "A Carnival street. The leader is at column 4, row 5, and the arch is at column 8, row 1. "
+      + "The road leads east, under a wire at 3.6 m."
+}

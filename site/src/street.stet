@@ -9,11 +9,12 @@ import ./game
 import ./motion
 import ./refusal { WouldNotClear }
 import ./rules/grid { Direction }
+import ./words
 
 pub view Street() {
   live level = game.plate.puzzle.opening.level
 
-  <svg class="street" viewBox={projection.view_box(@level)} role="img" aria-label="The street">
+  <svg class="street" viewBox={projection.view_box(@level)} role="img" aria-label={words.street_description(game.procession)}>
     <Horizon columns={@level.columns}/>
     <Ground level={@level}/>
     <Crossings level={@level}/>

@@ -1,7 +1,7 @@
 import ./cast
 import ./rules/dancers { Beat, Pose }
 import ./rules/forecast
-import ./rules/grid { Direction }
+import ./rules/grid { Direction, Square }
 import ./rules/procession { Procession, Stance }
 import ./rules/solver { Hint }
 
@@ -95,3 +95,17 @@ pub fn crossing_advice(procession: Procession, needed: Pose) -> Text {
 
   "Needs a {needed.name}. Reach it in {distances}."
 }
+
+// The picture in words, for someone who can't see it.
+pub fn street_description(procession: Procession) -> Text {
+  leader = procession.square_of(0)
+  var text = "A Carnival street. The leader is at {address(leader)}, and the arch is at {address(procession.level.gate)}."
+  for way in Direction.all.filter(direction => procession.is_open(direction)) {
+    wire = procession.level.headroom(leader.toward(way)).map(height => ", under a wire at {meters(height)}") else ""
+    text.add(" The road leads {way.name}{wire}.")
+  }
+
+  text
+}
+
+fn address(square: Square) -> Text { "column {square.column + 1}, row {square.row + 1}" }
