@@ -1,5 +1,5 @@
 import test_tabs { css, open_tab, wait }
-import ./playing { beat, drawn_at, lead, spot, status }
+import ./playing { beat, drawn_at, lead, spot, status, turn_to }
 
 with test_tabs
 
@@ -153,4 +153,28 @@ test "the picture is described in words" {
   expect tab.attribute(css(".street"), "aria-label")
     == "A Carnival street. The leader is at column 4, row 5, and the arch is at column 8, row 1. "
       + "The road leads east, under a wire at 3.6 m."
+}
+
+test "each dancer in the street is drawn in their pose for the beat" {
+  tab = open_tab("/")
+  lead(tab, "eee")
+  wait(2s)
+  (name, lean) = each(("odile", 0), ("kwesi", 63), ("marisol", 74))
+  torso = tab.attribute(css(".dancer.{name} .torso"), "transform") else ""
+  expect torso.ends_with("rotate({lean})")
+}
+
+test "the largest plate fits a phone" {
+  tab = open_tab("/")
+  tab.resize(340, 700)
+  turn_to(tab, "Last Lap")
+  tab.click("Step north")
+  expect beat(tab) == 2 and not tab.overflows_horizontally(css("html"))
+}
+
+test "pressing things at random never breaks the page" {
+  set_time_limit(120s)
+  tab = open_tab("/")
+  tab.set_frame_rate(10)
+  tab.run_random_steps(150)
 }

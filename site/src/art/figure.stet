@@ -18,7 +18,7 @@ pub view Figure(dancer: Dancer, posture: Posture) {
     </g>
     <StiltedLeg hip={posture.hip} leg={posture.back_leg}/>
     <StiltedLeg hip={posture.hip} leg={posture.front_leg}/>
-    <g transform="translate({posture.hip.text()}) rotate({posture.lean})">
+    <g class="torso" transform="translate({posture.hip.text()}) rotate({posture.lean})">
       <Body costume={@costume}/>
     </g>
   </g>
