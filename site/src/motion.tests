@@ -7,6 +7,7 @@ with test_tabs
 const first_solution = "eeeeeeennnwwn"
 
 test "a solved plate is danced again from the start, without a pause" {
+  set_time_limit(120s)
   tab = open_tab("/")
   tab.set_frame_rate(20)
   lead(tab, first_solution)

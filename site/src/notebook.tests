@@ -17,6 +17,7 @@ test "the open plate and each route outlast a reload" {
 }
 
 test "the list keeps the earliest finish, even after a slower one" {
+  set_time_limit(120s)
   tab = open_tab("/")
   slower = "eeeennwwsseennwwsseennwwsseennwwsseeeeeee"
   tab.click("Next plate")

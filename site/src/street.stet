@@ -14,7 +14,12 @@ import ./words
 pub view Street() {
   live level = game.plate.puzzle.opening.level
 
-  <svg class="street" viewBox={projection.view_box(@level)} role="img" aria-label={words.street_description(game.procession)}>
+  <svg
+    class="street"
+    viewBox={projection.view_box(@level)}
+    role="img"
+    aria-label={words.street_description(game.procession)}
+  >
     <Horizon columns={@level.columns}/>
     <Ground level={@level}/>
     <Crossings level={@level}/>

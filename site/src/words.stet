@@ -101,7 +101,9 @@ pub fn street_description(procession: Procession) -> Text {
   leader = procession.square_of(0)
   var text = "A Carnival street. The leader is at {address(leader)}, and the arch is at {address(procession.level.gate)}."
   for way in Direction.all.filter(direction => procession.is_open(direction)) {
-    wire = procession.level.headroom(leader.toward(way)).map(height => ", under a wire at {meters(height)}") else ""
+    wire = procession.level.headroom(leader.toward(way))
+        .map(height => ", under a wire at {meters(height)}")
+      else ""
     text.add(" The road leads {way.name}{wire}.")
   }
 
