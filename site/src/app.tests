@@ -7,6 +7,7 @@ test "each wire is drawn at its height, and the squares under it are marked" {
   tab = open_tab("/")
   expect tab.texts(css(".crossing.needs-bow")) == ["3.4 m", "3.6 m"]
   expect tab.texts(css(".crossing.needs-tall")) == ["4.4 m"]
+  expect tab.attribute(css(".needs-tall .bead"), "cy") == "-108.75"
   expect tab.count(css(`.wire[d="M218.0 -32.0Q180.0 176.0 142.0 184.0"]`)) == 1
 }
 
@@ -99,6 +100,7 @@ test "the picture catches up with a player who changes their mind in mid-stride"
   tab.press("z")
   wait(50ms)
   lead(tab, "n")
+  expect tab.attribute(css(".dancer.odile"), "transform") == spot(7, 4)
   expect drawn_at(tab, "odile") == spot(7, 3) and drawn_at(tab, "kwesi") == spot(7, 4)
 }
 
