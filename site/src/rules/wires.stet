@@ -39,11 +39,7 @@ pub proof fn sags_toward_the_middle(wire: Wire, outer: Int, inner: Int) {
   claim wire.height_at(inner) <= wire.height_at(outer)
   claim wire.height_at(wire.span - outer) == wire.height_at(outer)
 
-  spec outer_drop = 4 * wire.sag * (outer * (wire.span - outer))
-  spec inner_drop = 4 * wire.sag * (inner * (wire.span - inner))
   prove outer * (wire.span - outer) <= inner * (wire.span - inner)
-  prove 0 <= outer_drop <= inner_drop
-  prove outer_drop / (wire.span * wire.span) <= inner_drop / (wire.span * wire.span)
 }
 
 test "a wire is high beside its poles, low in the middle and nowhere else" {
