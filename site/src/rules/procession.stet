@@ -9,6 +9,9 @@ pub data Stance { key dancer: Dancer, square: Square, pose: Pose }
 // has stepped to. The beat and everyone's stance both come from it, so they can't fall out of step.
 pub type Procession { pub readonly level: Frozen<Level>, pub readonly trail: List<Square> }
   claim @trail.size >= @level.troupe.size
+  // It set out from the level's starting squares.
+  claim @level.start.size == @level.troupe.size
+  claim every i in 0..@level.troupe.size { @trail[i] == @level.start[@level.troupe.size - 1 - i] }
   claim every square in @trail { @level.is_street(square) }
   claim every i in 1..@trail.size { @trail[i].distance_to(@trail[i - 1]) == 1 }
   claim every i in 2..@trail.size { @trail[i] != @trail[i - 2] }
@@ -22,9 +25,23 @@ pub type Procession { pub readonly level: Frozen<Level>, pub readonly trail: Lis
     }
   }
 
-// This is none unless the level starts its troupe in single file, in the street and clear of wires.
+// Whether a level starts its troupe in single file, in the street and clear of wires.
+spec fn has_lawful_start(level: Level) -> Bool {
+  start = level.start
+  start.size == level.troupe.size and every place, square in start {
+    level.is_street(square)
+      and level.clears(level.troupe[place].pose_on(1), square)
+      and (place < 1 or square.distance_to(start[place - 1]) == 1)
+      and (place < 2 or square != start[place - 2])
+  }
+}
+
 pub fn Procession.line_up(take level: Frozen<Level>) -> Procession? {
-  claim if result is some(lined_up) { lined_up.beat() == 1 }
+  claim (result is not none) == has_lawful_start(level)
+  claim if result is some(lined_up) { identical(lined_up.level, level) and lined_up.beat() == 1 }
+  claim if result is some(lined_up) {
+    every place, square in level.start { lined_up.square_of(place) == square }
+  }
 
   trail = level.start.reversed()
   size = level.troupe.size

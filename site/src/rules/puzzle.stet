@@ -13,6 +13,12 @@ pub type Puzzle { pub readonly opening: Procession, pub readonly solution: Proce
 // The search isn't trusted. What it finds is checked here, and without a solution there's no
 // puzzle.
 pub fn Puzzle.of(take level: Level) -> Puzzle? {
+  claim if result is some(puzzle) { identical(puzzle.opening.level, Frozen.of(level)) }
+  claim if result is some(puzzle) {
+    puzzle.solution.trail[..level.troupe.size] == level.start.reversed()
+      and puzzle.solution.trail.last() == level.gate
+  }
+
   opening = try Procession.line_up(Frozen.of(level))
   solution = try solver.solve(opening)
   if not solution.has_arrived() or solution.level != opening.level { return none }
