@@ -57,7 +57,11 @@ fn locate(lines: [Str], symbol: u8) -> Square {
   panic("a map lacks its gate or a dancer")
 }
 
-pub fn Level.is_street(self, square: Square) -> Bool { @tiles.get(square)?.is_street else false }
+pub fn Level.is_street(self, square: Square) -> Bool {
+  claim result == (@tiles.get(square) is some(:street | :bridge | :gate))
+
+  @tiles.get(square)?.is_street else false
+}
 
 // The height of the lowest wire over a square, or none under the open sky.
 pub fn Level.headroom(self, square: Square) -> Int? {

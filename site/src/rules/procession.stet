@@ -62,16 +62,37 @@ pub fn Procession.beat(self) -> Beat { @trail.size - @level.troupe.size + 1 }
 pub fn Procession.square_of(self, place: Int) -> Square { @trail[@trail.size - 1 - place] }
 
 pub fn Procession.stances(self) -> List<Stance> {
+  claim result.size == @level.troupe.size
+  claim every place, dancer in @level.troupe {
+    result[place] == Stance { dancer, square: @square_of(place), pose: dancer.pose_on(@beat()) }
+  }
+
   List.filled_by(@level.troupe.size, place => {
     dancer = @level.troupe[place]
     Stance { dancer, square: @square_of(place), pose: dancer.pose_on(@beat()) }
   })
 }
 
-pub fn Procession.has_arrived(self) -> Bool { @square_of(0) == @level.gate }
+pub fn Procession.has_arrived(self) -> Bool {
+  claim result == (@trail.last() == @level.gate)
 
-// Whether there's a step to try in this direction: the street goes on, and it isn't straight back.
+  @square_of(0) == @level.gate
+}
+
+// Until the arch, the leader may go to any street square beside theirs, but the one they came from.
+spec fn can_lead_to(procession: Procession, square: Square) -> Bool {
+  trail = procession.trail
+  (behind, leader) = (trail[trail.size - 2], trail[trail.size - 1])
+  leader != procession.level.gate
+    and square.distance_to(leader) == 1
+    and procession.level.is_street(square)
+    and square != behind
+}
+
+// Whether there's a step to try in this direction, whatever the wires would say to it.
 pub fn Procession.is_open(self, direction: Direction) -> Bool {
+  claim result == can_lead_to(self, @square_of(0).toward(direction))
+
   ahead = @square_of(0).toward(direction)
   not @has_arrived() and @level.is_street(ahead) and ahead != @square_of(1)
 }
@@ -148,6 +169,11 @@ pub fn Procession.route(self) -> List<Direction> {
     led.size - 1,
     i => led[i].direction_to(led[i + 1]) else panic("a trail has no gaps"),
   )
+}
+
+pub proof fn every_way_on_is_offered(procession: Procession, square: Square) {
+  require can_lead_to(procession, square)
+  claim procession.square_of(0).direction_to(square) is some(way) and procession.is_open(way)
 }
 
 pub proof fn undo_restores_everything(before: Procession, direction: Direction) {
