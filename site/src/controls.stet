@@ -17,13 +17,11 @@ pub view Controls() {
 }
 
 view Actions() {
-  live is_at_start = game.procession.beat() == 1
-
   <div class="actions">
-    <button disabled={@is_at_start} on.click={game.undo()}>
+    <button disabled={game.is_at_start} on.click={game.undo()}>
       <Icon name={icons.undo_2}/>"Undo"
     </button>
-    <button disabled={@is_at_start} on.click={game.start_over()}>"Start over"</button>
+    <button disabled={game.is_at_start} on.click={game.start_over()}>"Start over"</button>
     if game.procession.has_arrived() {
       <button on.click={motion.replay(game.procession)}>"Watch again"</button>
       if plates.get(game.plate_index + 1) is some(next) {

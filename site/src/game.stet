@@ -10,6 +10,7 @@ pub var procession = plates[0].puzzle.opening
 pub var notice: Notice? = none
 
 pub live plate = plates[@plate_index]
+pub live is_at_start = @procession.beat() == 1
 pub live shown_beat = motion.parade_beat else @procession.beat()
 
 // The dancers who wouldn't have cleared the wires, while a refused step is being shown.
@@ -46,11 +47,13 @@ pub fn step(direction: Direction) {
 }
 
 pub fn undo() {
+  if @is_at_start { return }
   @procession.undo()
   after_move()
 }
 
 pub fn start_over() {
+  if @is_at_start { return }
   @procession = @plate.puzzle.opening
   after_move()
 }

@@ -1,5 +1,5 @@
 import test_tabs { css, open_tab }
-import ./playing { beat, drawn_at, lead, spot }
+import ./playing { beat, drawn_at, lead, spot, status }
 
 with test_tabs
 
@@ -14,6 +14,18 @@ test "the open plate and each route outlast a reload" {
   tab.click("Previous plate")
   tab.click("Undo")
   expect beat(tab) == 3 and drawn_at(tab, "odile") == spot(4, 4)
+}
+
+test "a finished route that goes all four ways comes back whole, and can be undone" {
+  tab = open_tab("/")
+  tab.click("Next plate")
+  lead(tab, "eeeennwwsseeeeeee")
+  tab.reload()
+  expect status(tab)
+    == "Everyone is through in 18 beats, and nobody changed a step. There’s no quicker way."
+  for _ in 0..9 { tab.press("z") }
+  expect beat(tab) == 9
+  expect drawn_at(tab, "odile") == spot(3, 1) and drawn_at(tab, "kwesi") == spot(4, 1)
 }
 
 test "the list keeps the earliest finish, even after a slower one" {
@@ -62,4 +74,22 @@ test "two tabs on different plates both keep their routes" {
   first.click("Next plate")
   second.click("Previous plate")
   expect beat(first) == 4 and beat(second) == 3
+}
+
+test "when two tabs play the same plate, the later move is kept" {
+  (first, second) = (open_tab("/"), open_tab("/"))
+  lead(first, "e")
+  lead(second, "eeee")
+  lead(first, "e")
+  expect beat(first) == 3 and beat(second) == 5
+  second.reload()
+  expect beat(second) == 3
+}
+
+test "a key that moves nobody doesn't replace another tab's route" {
+  (busy, idle) = (open_tab("/"), open_tab("/"))
+  lead(busy, "eee")
+  idle.press(each("up", "h", "z", "r"))
+  busy.reload()
+  expect beat(busy) == 4
 }

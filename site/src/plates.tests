@@ -45,3 +45,17 @@ test "hints lead home from wherever a player has wandered" (plate: u8, wandering
   expect procession.step(direction)
   expect solver.solve(procession)?.beat() == procession.beat() + steps_left - 1
 }
+
+// The proof of this says nothing about a call that panics.
+test "any game can be saved as a route, and followed again" (
+  plate: u8,
+  wandering: [Direction; 60],
+  goes_home: Bool,
+) {
+  opening = plates[Int(plate) % plates.size].puzzle.opening
+  var saved = opening, replayed = opening
+  for direction in wandering { _ = saved.step(direction) }
+  if goes_home and solver.solve(saved) is some(finished) { saved = finished }
+  replayed.follow(saved.route())
+  expect replayed == saved
+}

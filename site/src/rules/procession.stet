@@ -15,15 +15,20 @@ pub type Procession { pub readonly level: Frozen<Level>, pub readonly trail: Lis
   claim every square in @trail { @level.is_street(square) }
   claim every i in 1..@trail.size { @trail[i].distance_to(@trail[i - 1]) == 1 }
   claim every i in 2..@trail.size { @trail[i] != @trail[i - 2] }
+  // The leader has never gone on past the arch.
+  claim every i in (@level.troupe.size - 1)..(@trail.size - 1) { @trail[i] != @level.gate }
   // Nobody has touched a wire, on this beat or on any before it.
   claim every beat in 1..=(@trail.size - @level.troupe.size + 1) {
     every place in 0..@level.troupe.size {
-      @level.clears(
-        @level.troupe[place].pose_on(beat),
-        @trail[@level.troupe.size + beat - place - 2],
-      )
+      is_under_every_wire(@level, stance_on(@level, @trail, beat, place))
     }
   }
+
+// The stance that a trail gives a dancer on one of its beats.
+spec fn stance_on(level: Level, trail: [Square], beat: Beat, place: Int) -> Stance {
+  dancer = level.troupe[place]
+  Stance { dancer, square: trail[level.troupe.size + beat - place - 2], pose: dancer.pose_on(beat) }
+}
 
 // Whether a level starts its troupe in single file, in the street and clear of wires.
 spec fn has_lawful_start(level: Level) -> Bool {
@@ -127,13 +132,16 @@ pub fn Procession.too_tall(self, direction: Direction) -> List<Stance> {
     .filter(stance => not @level.clears(stance.pose, stance.square))
 }
 
+// A step is allowed exactly when it's offered and every dancer would clear the wires.
+spec fn can_step(procession: Procession, direction: Direction) -> Bool {
+  procession.is_open(direction) and every place in 0..procession.level.troupe.size {
+    is_under_every_wire(procession.level, procession.next_stance(direction, place))
+  }
+}
+
 // Moves the whole file on by a square and a beat, or returns false.
 pub fn Procession.step(edit self, direction: Direction) -> Bool {
-  spec all_would_clear = every place in 0..old @level.troupe.size {
-    is_under_every_wire(old @level, (old self).next_stance(direction, place))
-  }
-
-  claim result == (old @is_open(direction) and all_would_clear)
+  claim result == can_step(old self, direction)
   claim if not result { identical(self, old self) }
   claim identical(@level, old @level)
   claim if result { @beat() == old @beat() + 1 }
@@ -151,19 +159,41 @@ pub fn Procession.step(edit self, direction: Direction) -> Bool {
 // Takes back the last step, if there was one.
 pub fn Procession.undo(edit self) {
   claim @beat() == max(1, old @beat() - 1)
+  claim identical(@level, old @level) and @trail == (old @trail)[..@trail.size]
 
   if @beat() > 1 { @trail.truncate(@trail.size - 1) }
 }
 
+// Whether `after` has come from `before` by the first few steps of a route, and no others.
+spec fn has_followed(before: Procession, after: Procession, route: [Direction]) -> Bool {
+  walked = before.trail.size
+  identical(after.level, before.level)
+    and walked <= after.trail.size <= walked + route.size
+    and after.trail[..walked] == before.trail
+    and every i in walked..after.trail.size {
+      after.trail[i] == after.trail[i - 1].toward(route[i - walked])
+    }
+}
+
 // Takes each step of a route, and stops at the first that's refused.
 pub fn Procession.follow(edit self, route: [Direction]) {
-  for direction in route {
+  claim has_followed(old self, self, route)
+  claim if route.get(@beat() - old @beat()) is some(next) { not can_step(self, next) }
+
+  for taken, direction in route {
+    invariant has_followed(old self, self, route) and @trail.size == old @trail.size + taken
+
     if not @step(direction) { return }
   }
 }
 
 // The steps that have been taken so far.
 pub fn Procession.route(self) -> List<Direction> {
+  claim result.size == @beat() - 1
+  claim every i in @level.troupe.size..@trail.size {
+    @trail[i] == @trail[i - 1].toward(result[i - @level.troupe.size])
+  }
+
   led = @trail[@level.troupe.size - 1..]
   List.filled_by(
     led.size - 1,
@@ -183,6 +213,55 @@ pub proof fn undo_restores_everything(before: Procession, direction: Direction) 
 spec fn after_step_and_undo(before: Procession, direction: Direction) -> Procession {
   var procession = before
   if procession.step(direction) { procession.undo() }
+  procession
+}
+
+// A game is saved as its route, and opened by following that from the start.
+pub proof fn a_route_gives_the_same_procession(opening: Procession, saved: Procession) {
+  require opening.beat() == 1 and identical(opening.level, saved.level)
+  claim identical(after_following(opening, saved.route()), saved)
+
+  route = saved.route()
+  replayed = after_following(opening, route)
+  same_steps_same_squares(replayed, saved, route, replayed.trail.size)
+  if route.get(replayed.beat() - 1) is some(next) { can_step_again(replayed, saved, next) }
+}
+
+proof fn same_steps_same_squares(
+  one: Procession,
+  other: Procession,
+  route: [Direction],
+  size: Int,
+) {
+  require identical(one.level, other.level) and 0 <= size <= min(one.trail.size, other.trail.size)
+  require size <= one.level.troupe.size + route.size
+  require every i in one.level.troupe.size..size {
+    direction = route[i - one.level.troupe.size]
+    one.trail[i] == one.trail[i - 1].toward(direction)
+      and other.trail[i] == other.trail[i - 1].toward(direction)
+  }
+
+  claim every i in 0..size { one.trail[i] == other.trail[i] }
+
+  if size > 0 { same_steps_same_squares(one, other, route, size - 1) }
+}
+
+// A step that was taken once is allowed whenever the file comes the same way.
+proof fn can_step_again(earlier: Procession, later: Procession, direction: Direction) {
+  require identical(earlier.level, later.level) and earlier.trail.size < later.trail.size
+  require every i, square in earlier.trail { later.trail[i] == square }
+  require later.trail[earlier.trail.size] == earlier.square_of(0).toward(direction)
+  claim can_step(earlier, direction)
+
+  prove every place in 0..earlier.level.troupe.size {
+    earlier.next_stance(direction, place)
+      == stance_on(later.level, later.trail, earlier.beat() + 1, place)
+  }
+}
+
+spec fn after_following(before: Procession, route: [Direction]) -> Procession {
+  var procession = before
+  procession.follow(route)
   procession
 }
 

@@ -77,3 +77,9 @@ test "any steps and undos match a plain model" (moves: List<Direction?>) {
     expect List.filled_by(3, place => procession.square_of(place)) == file
   }
 }
+
+test "a route is followed up to its first refused step, and no further" {
+  var procession = open_square([:kwesi, :odile])
+  procession.follow([:east, each(Direction.east, Direction.west), :north])
+  expect procession.route() == [Direction.east]
+}
