@@ -1,4 +1,5 @@
 import test_tabs { BrowserTab, css, wait }
+import ./rules/dancers { Pose }
 
 // Presses an arrow key for each of the letters n, e, s and w.
 pub fn lead(tab: BrowserTab, route: Str) {
@@ -20,6 +21,19 @@ pub fn status(tab: BrowserTab) -> Text { tab.texts(css(".controls [role=status]"
 pub fn drawn_at(tab: BrowserTab, name: Str) -> Text? {
   wait(2s)
   tab.attribute(css(".dancer.{name}"), "transform")
+}
+
+// How far a figure should lean in each pose, in degrees.
+pub table lean(pose: Pose) -> F64 {
+  :tall  => 0.0
+  :bow   => 63.0
+  :sweep => 74.0
+}
+
+// The pose of the figure inside an element, or none if it's between two.
+pub fn pose_of(tab: BrowserTab, selector: Str) -> Pose? {
+  torso = try tab.attribute(css("{selector} .torso"), "transform")
+  Pose.all.first_where(pose => torso.ends_with("rotate({lean(pose)})"))
 }
 
 // Where a square should be drawn.

@@ -35,7 +35,7 @@ pub view Street() {
       <Dancers/>
     </g>
     <Wires level={@level}/>
-    for stance in game.too_tall { <WouldNotClear level={@level} stance={stance}/> }
+    <WouldNotClear level={@level} stances={game.too_tall}/>
     <NextSteps/>
   </svg>
 }

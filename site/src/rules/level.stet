@@ -65,6 +65,12 @@ pub fn Level.is_street(self, square: Square) -> Bool {
 
 // The height of the lowest wire over a square, or none under the open sky.
 pub fn Level.headroom(self, square: Square) -> Int? {
+  claim every wire in @wires {
+    if wire.height_over(square) is some(height) { result is some(lowest) and lowest <= height }
+  }
+
+  claim if result is not none { any wire in @wires { wire.height_over(square) == result } }
+
   @wires.filter_map(wire => wire.height_over(square)).min()
 }
 
@@ -79,5 +85,11 @@ pub fn Level.clears(self, pose: Pose, square: Square) -> Bool {
 
 // The tallest pose that passes under the wires on a square, or none if no pose does.
 pub fn Level.tallest_pose(self, square: Square) -> Pose? {
+  claim every pose: Pose {
+    if @clears(pose, square) returns is_clear {
+      is_clear == (result is some(tallest) and pose.height <= tallest.height)
+    }
+  }
+
   Pose.all.first_where(pose => @clears(pose, square))
 }

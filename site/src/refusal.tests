@@ -1,0 +1,93 @@
+import test_tabs { BrowserTab, css, open_tab, wait }
+import ./playing { beat, lead, pose_of, spot, status, turn_to }
+import ./rules/dancers { Pose }
+
+with test_tabs
+
+// Leads the file along a route, and then tries a step that has to leave everything as it was.
+fn refused(title: Str, route: Str, attempt: Str) -> BrowserTab {
+  tab = open_tab("/")
+  tab.set_frame_rate(10)
+  turn_to(tab, title)
+  lead(tab, route)
+  (before, saved) = (resting_file(tab), tab.stored(:local, "low-wires"))
+  lead(tab, attempt)
+  expect beat(tab) == route.size + 1
+  expect resting_file(tab) == before and tab.stored(:local, "low-wires") == saved
+  tab
+}
+
+fn resting_file(tab: BrowserTab) -> List<(Text?, Pose?)> {
+  wait(2s)
+  List.filled_by(tab.count(css(".study")), i => {
+    dancer = ".troupe > :nth-child({i + 1})"
+    (tab.attribute(css(dancer), "transform"), pose_of(tab, dancer))
+  })
+}
+
+// The name and pose that are sketched on a square, and the height of the line across them.
+fn sketch_at(tab: BrowserTab, column: Int, row: Int) -> (Text, Pose?, Text?) {
+  sketch = `.sketch[transform="` + spot(column, row) + `"]`
+  name = tab.texts(css(sketch)).join(" and ")
+  expect tab.count(css("{sketch} .wears-{name.lower_ascii()}")) == 1
+  (name, pose_of(tab, sketch), tab.attribute(css("{sketch} .limit"), "d"))
+}
+
+fn line_at(centimeters: F64) -> Text { "M-40 {-centimeters / 4.0}h80" }
+
+// These dancers, and no others, are sketched in the street and marked in the margin.
+fn expect_blamed(tab: BrowserTab, names: List<Text>) {
+  expect tab.texts(css(".sketch")).sorted() == names.sorted()
+  expect tab.count(css(".too-tall")) == names.size
+  for name in names { expect tab.has_text(css(".too-tall h3"), name) }
+}
+
+test "the last of four is blamed alone, far behind the leader" {
+  tab = refused("Last Lap", "neesswwnneesswwnneesswwnneeseen", "n")
+  expect_blamed(tab, ["Marisol"])
+  expect sketch_at(tab, 4, 6) == ("Marisol", Pose.tall, line_at(360))
+  expect status(tab)
+    == "Marisol would be standing tall at 4.0 m, where the wire hangs at 3.6 m. "
+      + "Undo, and come to it on another beat."
+}
+
+test "a bow is too tall for a slack wire, and is sketched as a bow" {
+  tab = refused("The Four Bridges", "neennnwwsssee", "e")
+  expect_blamed(tab, ["Odile"])
+  expect sketch_at(tab, 3, 4) == ("Odile", Pose.bow, line_at(286))
+  expect status(tab)
+    == "Odile would be bowing at 3.2 m, where the wire hangs at 2.9 m. Try another way."
+  expect tab.texts(css(".crossing.needs-sweep")) == ["2.9 m"]
+  lead(tab, "n")
+  expect_blamed(tab, [])
+}
+
+test "two dancers are blamed at once, each for their own wire, but not the one between them" {
+  tab = refused("Three Lines Low", "neennneeneswws", "s")
+  expect_blamed(tab, ["Imani", "Marisol"])
+  expect sketch_at(tab, 3, 4) == ("Imani", Pose.bow, line_at(286))
+  expect sketch_at(tab, 3, 2) == ("Marisol", Pose.tall, line_at(332))
+  expect status(tab)
+    == "Imani would be bowing at 3.2 m, where the wire hangs at 2.9 m. "
+      + "Marisol would be standing tall at 4.0 m, where the wire hangs at 3.3 m. "
+      + "Undo, and come to it on another beat."
+}
+
+test "a second refusal replaces the first" {
+  tab = refused("Three Lines Low", "nnnnneeses", "s")
+  expect_blamed(tab, ["Imani", "Anselm", "Marisol"])
+  lead(tab, "w")
+  expect_blamed(tab, ["Anselm", "Marisol"])
+
+  // Straight back isn't a step, so it's nobody's fault.
+  lead(tab, "n")
+  expect_blamed(tab, [])
+  expect beat(tab) == 11
+}
+
+test "when three in a row are blamed, no sketch is painted over another's name" {
+  tab = refused("Three Lines Low", "nnnnneeses", "s")
+  expect tab.count(css(".halo")) == 3 and tab.count(css(".sketch .halo, .sketch ~ .halo")) == 0
+  expect tab.texts(css(".sketch")) == ["Marisol", "Anselm", "Imani"]
+  expect tab.texts(css(".sketch .beside")) == ["Anselm", "Imani"]
+}
