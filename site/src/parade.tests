@@ -1,0 +1,148 @@
+// Watches the parade frame by frame, beside a plain model that uses none of the game's code.
+import test_tabs { BrowserTab, becomes_true, css, open_tab, wait }
+import ./playing { beat, lead, lean, spot, turn_to }
+
+with test_tabs
+
+const frame = 100ms
+const beats_per_frame = 0.22
+
+// The file is listed from its leader back, with each dancer's starting column and row.
+data Dance { title: Text, file: List<(Text, Int, Int)>, route: Text }
+
+// None of these routes is the solver's, and between them they have all six dancers.
+const pair = Dance {
+  title: "Hummingbird Corner",
+  file: [("odile", 1, 6), ("teo", 0, 6)],
+  route: "eeenwsenwsenwnneeeennen",
+}
+
+const trio = Dance {
+  title: "The Four Bridges",
+  file: [("odile", 0, 5), ("anselm", 0, 6), ("imani", 0, 7)],
+  route: "nnnneeseeseessswwnnnnneeesswsseeeene",
+}
+
+const quartet = Dance {
+  title: "Last Lap",
+  file: [("odile", 1, 6), ("imani", 1, 7), ("kwesi", 1, 8), ("marisol", 0, 8)],
+  route: "neeseennnennneeee{"sswwnnee".repeat(3)}sswwsseesswswwswwnnnnnwnwwwwnn",
+}
+
+// A letter for each beat: tall, bow or sweep.
+table steps(name: Str) -> Str {
+  "odile"   => "ttb"
+  "kwesi"   => "tttb"
+  "marisol" => "tttss"
+  "teo"     => "tb"
+  "imani"   => "tbsb"
+  else      => "ttbssb"
+}
+
+fn lean_after(name: Str, beats: Int) -> F64 {
+  match steps(name)[beats % steps(name).size] {
+    't' => lean(:tall)
+    'b' => lean(:bow)
+    else => lean(:sweep)
+  }
+}
+
+// Where a dancer should be drawn after some beats.
+fn point_after(dance: Dance, place: Int, beats: Int) -> (F64, F64) {
+  (_, first_column, first_row) = dance.file[max(place - beats, 0)]
+  walked = dance.route.bytes[..max(beats - place, 0)]
+  column = first_column + walked.count(way => way == 'e') - walked.count(way => way == 'w')
+  row = first_row + walked.count(way => way == 's') - walked.count(way => way == 'n')
+  (F64(column * 64 - row * 19), F64(row * 54))
+}
+
+fn transform_numbers(tab: BrowserTab, selector: Str) -> List<F64> {
+  transform = tab.attribute(css(selector), "transform") else ""
+  transform.replace("(", " ").replace(")", " ").words().list().filter_map(word => word.to_float())
+}
+
+fn expect_frame(tab: BrowserTab, dance: Dance, elapsed: F64) {
+  (last, next, nearest) = (whole(elapsed.floor()), whole(elapsed.ceil()), whole(elapsed.round()))
+  share = elapsed - F64(last)
+  shown = (beat(tab) else 0) - 1
+  expect (F64(shown) - elapsed).abs() < 0.501
+  for place, (name, _, _) in dance.file {
+    (from, to) = (point_after(dance, place, last), point_after(dance, place, next))
+    at = transform_numbers(tab, ".dancer.{name}")
+    expect (from.0 + (to.0 - from.0) * share - at[0]).abs() < 0.1
+    expect (from.1 + (to.1 - from.1) * share - at[1]).abs() < 0.1
+
+    leaning = transform_numbers(tab, ".dancer.{name} .torso")[2]
+    (before, after) = (lean_after(name, last), lean_after(name, next))
+    expect min(before, after) <= leaning <= max(before, after)
+    is_on_the_beat = (elapsed - F64(nearest)).abs() <= beats_per_frame / 2.0
+    if is_on_the_beat { expect (leaning - lean_after(name, nearest)).abs() < 3.0 }
+  }
+}
+
+fn whole(number: F64) -> Int { number.to_int() else panic("it should be a number") }
+
+fn leader_at(tab: BrowserTab, dance: Dance) -> Text? {
+  tab.attribute(css(".dancer.{dance.file[0].0}"), "transform")
+}
+
+fn expect_parade(tab: BrowserTab, dance: Dance) {
+  expect becomes_true(10s, () => beat(tab) == 1)
+  start = spot(dance.file[0].1, dance.file[0].2)
+  expect leader_at(tab, dance) == start and tab.count(css(".offstage")) == 0
+  for _ in 0..3 {
+    if leader_at(tab, dance) == start { wait(frame) }
+  }
+
+  // The last few frames see that everyone stays at the arch.
+  length = F64(dance.route.size)
+  for frames in 1..whole((length / beats_per_frame).ceil()) + 4 {
+    expect_frame(tab, dance, min(F64(frames) * beats_per_frame, length))
+    wait(frame)
+  }
+}
+
+fn open_plate(dance: Dance) -> BrowserTab {
+  tab = open_tab("/")
+  tab.set_frame_rate(10)
+  turn_to(tab, dance.title)
+  tab
+}
+
+test "every dancer keeps to the player's own route, in their own pose and at one pace" {
+  set_time_limit(120s)
+  dance = each(pair, trio, quartet)
+  tab = open_plate(dance)
+  lead(tab, dance.route)
+  expect_parade(tab, dance)
+}
+
+test "a way that was taken back is left out of the parade" {
+  set_time_limit(120s)
+  tab = open_plate(pair)
+  lead(tab, "eeneswnnneeeennen")
+  wait(4s)
+  (key, presses, kept) = each(("z", 15, 2), ("r", 1, 0))
+  for _ in 0..presses { tab.press(key) }
+  lead(tab, pair.route[kept..])
+  expect_parade(tab, pair)
+}
+
+test "a saved route can be watched again after a reload" {
+  set_time_limit(120s)
+  tab = open_plate(pair)
+  lead(tab, pair.route)
+  tab.reload()
+  tab.click("Watch again")
+  expect_parade(tab, pair)
+}
+
+test "with reduced motion, the parade waits until it's asked for" {
+  set_time_limit(120s)
+  tab = open_plate(pair)
+  tab.set_reduced_motion(true)
+  lead(tab, pair.route)
+  expect not becomes_true(4s, () => leader_at(tab, pair) != spot(8, 0))
+  tab.click("Watch again")
+  expect_parade(tab, pair)
+}
