@@ -22,6 +22,21 @@ test "the margin studies each dancer's costume and steps, in the order of the fi
   expect tab.texts(css(".wears-marisol .cycle li")) == ["tall", "tall", "tall", "sweep", "sweep"]
 }
 
+test "the margin's words agree with each dancer's steps" {
+  (title, name, words, steps) = each(
+    ("Hummingbird Corner", "odile", "Bows on every third beat.", "tall tall bow"),
+    ("Hummingbird Corner", "teo", "Bows on every second beat.", "tall bow"),
+    ("Last Lap", "kwesi", "Bows on every fourth beat.", "tall tall tall bow"),
+    ("Last Lap", "marisol", "Sweeps low for two beats in five.", "tall tall tall sweep sweep"),
+    ("The Long Bow", "imani", "Rolls down and up again in four.", "tall bow sweep bow"),
+    ("The Long Bow", "anselm", "Sinks, holds and rises in six.", "tall tall bow sweep sweep bow"),
+  )
+  tab = open_tab("/")
+  turn_to(tab, title)
+  expect tab.has_text(css(".study.wears-{name} p"), words)
+  expect tab.texts(css(".wears-{name} .cycle li")).join(" ") == steps
+}
+
 test "the keys, the compass and the marked squares each lead the file on by a beat" {
   tab = open_tab("/")
   tab.press("right")
@@ -31,6 +46,22 @@ test "the keys, the compass and the marked squares each lead the file on by a be
   expect status(tab) == "Kwesi passes under the wire, bowing."
   expect beat(tab) == 4 and tab.count(css(".next")) == 1
   expect drawn_at(tab, "odile") == spot(5, 4) and drawn_at(tab, "marisol") == spot(3, 4)
+}
+
+test "the road and the compass offer every way on, even one that a wire would refuse" {
+  (route, ways) = each(
+    ("", "east"),
+    ("eeeee", "north east"),
+    ("eeeeen", "north"),
+    ("eeeeeeennn", "west"),
+    ("eeeeeeennnwwn", ""),
+  )
+  tab = open_tab("/")
+  lead(tab, route)
+  for way in ["north", "east", "south", "west"] {
+    expect (tab.count(css(".next.{way}")) == 1) == ways.contains(way)
+    expect (tab.count(css(".compass .{way}.closed")) == 0) == ways.contains(way)
+  }
 }
 
 test "undo restores the beat and the poses along with the positions" {

@@ -8,6 +8,18 @@ test "each plate's earliest finish is the known one" {
   expect earliest == [14, 18, 18, 20, 21, 23, 25, 28, 37, 32, 31, 48]
 }
 
+// The page tells dancers apart by who they are, and draws the ground as a rectangle.
+test "no plate has a dancer twice, or a ragged map" {
+  level = plates[each(0..plates.size)].puzzle.opening.level
+  expect Set.of(level.troupe).size == level.troupe.size
+  expect level.tiles.size == level.columns * level.rows
+  expect level.tiles.all((square, _) => square.column < level.columns)
+}
+
+test "each plate has its own numeral, under which its route is saved" {
+  expect plates.map(plate => plate.numeral).join(" ") == "I II III IV V VI VII VIII IX X XI XII"
+}
+
 test "every wire hangs between two poles, and a tall dancer can pass beside each" {
   level = plates[each(0..plates.size)].puzzle.opening.level
   for strung in level.wires {

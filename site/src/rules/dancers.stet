@@ -35,6 +35,18 @@ pub proof fn dances_are_as_described(beat: Beat) {
   claim Dancer.odile.pose_on(beat) == if beat % 3 == 0 { Pose.bow } else { Pose.tall }
   claim Dancer.kwesi.pose_on(beat) == if beat % 4 == 0 { Pose.bow } else { Pose.tall }
   claim Dancer.marisol.pose_on(beat) == if beat % 5 is 4 | 0 { Pose.sweep } else { Pose.tall }
+  claim Dancer.teo.pose_on(beat) == if beat % 2 == 0 { Pose.bow } else { Pose.tall }
+  claim Dancer.imani.pose_on(beat) == match beat % 4 {
+    1 => Pose.tall
+    3 => Pose.sweep
+    else => Pose.bow
+  }
+
+  claim Dancer.anselm.pose_on(beat) == match beat % 6 {
+    1 | 2 => Pose.tall
+    4 | 5 => Pose.sweep
+    else => Pose.bow
+  }
 }
 
 expect Dancer.all.all(dancer => common_period % dancer.cycle().size == 0)

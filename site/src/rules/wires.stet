@@ -42,6 +42,12 @@ pub proof fn sags_toward_the_middle(wire: Wire, outer: Int, inner: Int) {
   prove outer * (wire.span - outer) <= inner * (wire.span - inner)
 }
 
+// A wire that never sagged would pass the claims above.
+pub proof fn hangs_its_sag_below_the_poles(wire: Wire, middle: Int) {
+  require wire.span == 2 * middle
+  claim wire.height_at(middle) == pole_height - wire.sag
+}
+
 test "a wire is high beside its poles, low in the middle and nowhere else" {
   wire = Wire { from: Square { column: 1, row: 2 }, direction: :east, span: 4, sag: 200 }
   heights = List.filled_by(7, column => wire.height_over(Square { column, row: 2 }))
