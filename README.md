@@ -20,23 +20,34 @@ All plates are open from the start. The browser keeps each plate's route and ear
 
 ## What's proved
 
-These hold for any street and troupe, unless a number is so large that it overflows.
+These hold for any street and troupe. They say nothing about a call that panics, as one would if a number overflowed. They stop at rules/, so that the page calls those rules, and shows their answers, is only tested.
 
+- A file lines up on its level's starting squares, on beat 1, exactly when those are in single file, in the street and clear of the wires.
+- Until the arch, every street square beside the leader is offered, but the one straight back, and nothing else is. Bridges and the arch count as street.
 - A step that's offered is taken exactly when every dancer would clear every wire. A refused one changes nothing, and the dancers who are blamed are just those who wouldn't clear.
-- Nobody in a procession has touched a wire on any beat so far, left the street or shared a square, and the file has no gaps.
+- Every procession set out from its level's start. Nobody in it has touched a wire on any beat so far, left the street or shared a square, the file has no gaps, and the leader hasn't gone past the arch.
 - A step takes one beat, and a step followed by an undo leaves the procession exactly as it was.
-- Odile bows on every third beat, Kwesi on every fourth, and Marisol sweeps for two beats in five.
-- A wire is at full height at its poles, and never rises toward its middle.
-- Every puzzle holds a lawful procession from its start to its arch. The search itself isn't proved: its answer is checked on every call, and a plate with no answer stops the build.
+- Following a procession's route from the start gives the same procession again. Any other route is followed up to its first step that isn't allowed, and no further. Keeping a route in the browser is only tested.
+- All six dancers keep their cycles on every beat: Odile bows on every third, Kwesi on every fourth, and so on.
+- A wire is at full height at its poles, and never rises toward its middle. Over a middle square, it's lower by its whole sag.
+- A square's height is its lowest wire's, and the pose that it calls for is the tallest that passes.
+- A puzzle keeps the level that it was made from, and holds a lawful procession from that level's starting squares to its arch.
+
+## What's checked on every call
+
+The solver's search isn't proved. Each time a puzzle is made, its answer is checked to have reached the arch, and a plate with no answer stops the build.
 
 ## What's only tested
 
 - That the solver's route is the quickest. It's compared with trying every route on a small street, and with a separate solver's answers for the twelve plates.
-- Hints, the count, reading the maps, a wire's exact heights, and the other three dancers' cycles.
+- Hints, the count, reading the maps, and a wire's exact heights between its poles and its middle.
 - That nobody still has a low wire ahead when the leader arrives.
-- The page: its controls, words, drawn positions and poses, refusals, parade and saving.
+- That the picture agrees with the rules. Each costume is traced from the page in each of its poses, and is less than 1 cm above the stated height, or 20 cm below it. On every plate, a dancer's outline is under a wire just when they clear it. That leaves out the width of the lines, the moments between beats, and a wire that passes in front of a dancer or behind them.
+- Refusals: the words, sketches and margin, for a leader, a follower, a bow under a slack wire, and two or three dancers at once.
+- The parade. On Plates III, VII and XII, which have all six dancers, each one's place and pose are followed frame by frame along a route that isn't the solver's.
+- The rest of the page: its controls, words, drawn positions and saving, in one tab or two.
 
-The artwork was checked by eye. Which notes are played is tested, but nobody has listened to them.
+The rest of the artwork was checked by eye. Which notes are played is tested, but nobody has listened to them.
 
 ## The code
 

@@ -69,7 +69,9 @@ pub fn Level.headroom(self, square: Square) -> Int? {
     if wire.height_over(square) is some(height) { result is some(lowest) and lowest <= height }
   }
 
-  claim if result is not none { any wire in @wires { wire.height_over(square) == result } }
+  claim if result is not none {
+    any wire in @wires { wire.height_over(square) == result }
+  }
 
   @wires.filter_map(wire => wire.height_over(square)).min()
 }
