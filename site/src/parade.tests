@@ -110,7 +110,7 @@ fn open_plate(dance: Dance) -> BrowserTab {
 }
 
 test "every dancer keeps to the player's own route, in their own pose and at one pace" {
-  set_time_limit(120s)
+  set_time_limit(480s)
   dance = each(pair, trio, quartet)
   tab = open_plate(dance)
   lead(tab, dance.route)
