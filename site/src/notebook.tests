@@ -93,3 +93,11 @@ test "a key that moves nobody doesn't replace another tab's route" {
   busy.reload()
   expect beat(busy) == 4
 }
+
+test "a step in a tab that was left open doesn't erase the route from another" {
+  (busy, idle) = (open_tab("/"), open_tab("/"))
+  lead(busy, "eeeeee")
+  lead(idle, "e")
+  busy.reload()
+  expect beat(busy) == 8
+}
