@@ -1,4 +1,6 @@
 import test_tabs { css, open_tab }
+import ./art/projection { center }
+import ./plates { plates }
 import ./playing { beat, drawn_at, lead, spot, status }
 
 with test_tabs
@@ -76,16 +78,6 @@ test "two tabs on different plates both keep their routes" {
   expect beat(first) == 4 and beat(second) == 3
 }
 
-test "when two tabs play the same plate, the later move is kept" {
-  (first, second) = (open_tab("/"), open_tab("/"))
-  lead(first, "e")
-  lead(second, "eeee")
-  lead(first, "e")
-  expect beat(first) == 3 and beat(second) == 5
-  second.reload()
-  expect beat(second) == 3
-}
-
 test "a key that moves nobody doesn't replace another tab's route" {
   (busy, idle) = (open_tab("/"), open_tab("/"))
   lead(busy, "eee")
@@ -100,4 +92,46 @@ test "a step in a tab that was left open doesn't erase the route from another" {
   lead(idle, "e")
   busy.reload()
   expect beat(busy) == 8
+}
+
+type Deed = lead_on | undo | start_over | turn_plate | reload
+type Deeds = List<(Bool, Deed)> where it.size <= 16
+
+test "each plate has one route, whichever tab it's played in" (deeds: Deeds) {
+  set_time_limit(120s)
+  tabs = [open_tab("/"), open_tab("/")]
+  var model = plates[..2].map(plate => plate.puzzle.opening), showing = [0, 0], last_turned_to = 0
+  for (is_second, deed) in deeds {
+    which = if is_second { 1 } else { 0 }
+    (tab, index) = (tabs[which], showing[which])
+    match deed {
+      :lead_on => for direction in [Direction.east, :east, :north] {
+        tab.click("Step {direction.name}")
+        _ = model[index].step(direction)
+      }
+      :undo => {
+        tab.press("z")
+        model[index].undo()
+      }
+      :start_over => {
+        tab.press("r")
+        model[index] = plates[index].puzzle.opening
+      }
+      :turn_plate => {
+        tab.click(if index == 0 { "Next plate" } else { "Previous plate" })
+        last_turned_to = 1 - index
+        showing[which] = last_turned_to
+      }
+      :reload => {
+        tab.reload()
+        showing[which] = last_turned_to
+      }
+    }
+
+    for i, watched in tabs {
+      expect beat(watched) == model[showing[i]].beat()
+      expect watched.attribute(css(".trail"), "points")
+        == model[showing[i]].trail.map(square => center(square).text()).join(" ")
+    }
+  }
 }
