@@ -16,7 +16,7 @@ Step with the arrow keys, the compass or the arrows on the road. Z undoes, R sta
 - Undo restores the beat along with the positions.
 - A plate ends when the leader reaches the arch, and the program has solved every plate before it's offered.
 
-All plates are open from the start. The browser keeps each plate's route and earliest finish. If two tabs play the same plate, the later move is the one that's kept. With reduced motion, dancers don't glide, and the parade plays only when it's asked for.
+All plates are open from the start. The browser keeps each plate's route and earliest finish. Tabs that show the same plate follow each other's moves. With reduced motion, dancers don't glide, and the parade plays only when it's asked for.
 
 ## What's proved
 

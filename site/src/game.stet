@@ -24,6 +24,13 @@ task begin {
   open(plates.find_where(other => other.numeral == notebook.bookmark()) else 0)
 }
 
+// A move saves the whole route, so a tab that had fallen behind would erase another's steps.
+task keep_up_with_other_tabs {
+  restart on notebook.route(@plate.numeral)
+
+  if notebook.route(@plate.numeral) != @procession.route() { open(@plate_index) }
+}
+
 pub fn turn_to(index: Int) {
   open(index)
   notebook.move_bookmark(@plate.numeral)

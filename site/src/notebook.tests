@@ -1,3 +1,4 @@
+import random
 import test_tabs { css, open_tab }
 import ./art/projection { center }
 import ./plates { plates }
@@ -81,9 +82,15 @@ test "two tabs on different plates both keep their routes" {
 test "a key that moves nobody doesn't replace another tab's route" {
   (busy, idle) = (open_tab("/"), open_tab("/"))
   lead(busy, "eee")
-  idle.press(each("up", "h", "z", "r"))
+  idle.press(each("up", "h"))
   busy.reload()
   expect beat(busy) == 4
+}
+
+test "undoing or starting over on beat 1 saves nothing" {
+  tab = open_tab("/")
+  tab.press(each("z", "r"))
+  expect tab.stored(:local, "low-wires") is none
 }
 
 test "a step in a tab that was left open doesn't erase the route from another" {
@@ -94,19 +101,37 @@ test "a step in a tab that was left open doesn't erase the route from another" {
   expect beat(busy) == 8
 }
 
-type Deed = lead_on | undo | start_over | turn_plate | reload
-type Deeds = List<(Bool, Deed)> where it.size <= 16
+test "a move on another plate doesn't disturb this one" {
+  (thinking, other) = (open_tab("/"), open_tab("/"))
+  lead(thinking, "eeeeenn")
+  other.click("Next plate")
+  lead(other, "e")
+  expect thinking.texts(css(".sketch")) == ["Odile"]
+}
 
-test "each plate has one route, whichever tab it's played in" (deeds: Deeds) {
-  set_time_limit(120s)
+test "steps that couldn't be saved outlast another tab's save" {
+  tab = open_tab("/")
+  tab.set_storage_full(true)
+  lead(tab, "eee")
+  tab.set_storage_full(false)
+  tab.store(:local, "low-wires", `{"bookmark":"II"}`)
+  expect beat(tab) == 4
+}
+
+type Deed = lead_on | undo | start_over | turn_plate | reload
+
+// Opening a tab is slow, so this plays a few long games instead of many short ones.
+test "each plate has one route, whichever tab it's played in" {
+  set_time_limit(240s)
+  var dice = random.new(each(1, 2, 3))
   tabs = [open_tab("/"), open_tab("/")]
   var model = plates[..2].map(plate => plate.puzzle.opening), showing = [0, 0], last_turned_to = 0
-  for (is_second, deed) in deeds {
-    which = if is_second { 1 } else { 0 }
+  for _ in 0..40 {
+    which = dice.below(2)
     (tab, index) = (tabs[which], showing[which])
-    match deed {
+    match Deed.all[dice.below(Deed.all.size)] {
       :lead_on => for direction in [Direction.east, :east, :north] {
-        tab.click("Step {direction.name}")
+        lead(tab, direction.name[..1])
         _ = model[index].step(direction)
       }
       :undo => {
