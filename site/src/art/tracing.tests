@@ -28,6 +28,7 @@ fn shape(tab: BrowserTab, selector: Str) -> List<Point> {
   if tab.attribute(css(selector), "d") is some(path) { return along_path(path) }
   sizes = ["cx", "cy", "r", "rx", "ry"].filter_map(name => tab.attribute(css(selector), name))
   match numbers(sizes.join(" ")) {
+    [across, down] => ellipse(point(0, 0), across, down)
     [x, y, radius] => ellipse(point(x, y), radius, radius)
     [x, y, across, down] => ellipse(point(x, y), across, down)
     else => panic("this shape can't be traced")

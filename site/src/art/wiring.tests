@@ -76,3 +76,22 @@ test "on the screen, dancers and wires have the same scale" with test_tabs {
   wire_height = figure.y + figure.height - (bead.y + bead.height / 2.0)
   expect (435.0 * figure.height / wire_height).round() == 400.0
 }
+
+test "Odile's crest is already low when it gets to the wire, ahead of her stilts" with test_tabs {
+  set_time_limit(120s)
+  tab = open_tab("/")
+  turn_to(tab, "The Four Bridges")
+  lead(tab, "nnnnees")
+  wait(2s)
+  tab.set_frame_rate(100)
+  lead(tab, "e")
+  wait(170ms)
+  bridge = center(Square { column: 3, row: 2 })
+  var passing = List<Point>()
+  for _ in 0..12 {
+    wait(10ms)
+    passing += outline(tab, ".dancer.odile").filter(at => (at.x - bridge.x).abs() < 1.0)
+  }
+
+  expect drawn_height(300) < reach(passing) + bridge.y < drawn_height(332)
+}
