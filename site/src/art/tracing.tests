@@ -9,10 +9,20 @@ const points_per_stroke = 32
 
 // Points along every shape in an element, as its parent would measure them.
 pub fn outline(tab: BrowserTab, selector: Str) -> List<Point> {
+  placed(tab, selector, contents(tab, selector))
+}
+
+// The same points, before the element's own transform.
+pub fn contents(tab: BrowserTab, selector: Str) -> List<Point> {
   children = tab.count(css("{selector} > *"))
   var points = if children == 0 { shape(tab, selector) } else { List<Point>() }
   for child in 1..=children { points += outline(tab, "{selector} > :nth-child({child})") }
 
+  points
+}
+
+pub fn placed(tab: BrowserTab, selector: Str, take unplaced: List<Point>) -> List<Point> {
+  var points = unplaced
   transform = tab.attribute(css(selector), "transform") else ""
   for step in transform.split(')').list().reversed() {
     if step.trim().cut('(') is (name, some(arguments)) {
