@@ -209,7 +209,7 @@ pub const plates: List<Plate> = [
       + "them home.",
     puzzle: solved(
       [:odile, :imani, :kwesi, :marisol],
-      [wire(4, 0, :south, 4, 200), wire(4, 4, :south, 4, 200)],
+      [wire(4, 0, :south, 4, 180), wire(4, 4, :south, 4, 200)],
       """
         G#T#+#.....T
         .s#T,#.#.o.#

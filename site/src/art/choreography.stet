@@ -1,4 +1,4 @@
-import ../rules/dancers { Dancer }
+import ../rules/dancers { Dancer, Pose }
 import ../rules/grid { Square }
 import ./posture { Posture }
 import ./projection { Point, center, mix }
@@ -15,15 +15,22 @@ pub fn placements(troupe: [Dancer], trail: [Square], moment: F64) -> List<Placem
       dancer = troupe[place]
       from = troupe.size + beat - place - 2
       to = min(from + 1, trail.size - 1)
-      next_posture = Posture.of(dancer.pose_on(beat + 1))
       Placement {
         dancer,
         at: center(trail[from]).mixed(center(trail[to]), share),
         facing: mix(facing(trail, from), facing(trail, to), eased(eased(share))),
-        posture: Posture.of(dancer.pose_on(beat)).mixed(next_posture, eased(share)).striding(share),
+        posture: between(dancer.pose_on(beat), dancer.pose_on(beat + 1), share),
       }
     })
     .sorted_by(placement => placement.at.y)
+}
+
+// A crest gets to a wire ahead of the stilts, and the wings leave it after them. So dancers sink
+// early in a step, and rise late.
+fn between(from: Pose, to: Pose, share: F64) -> Posture {
+  (start, end) = if to.height < from.height { (0.05, 0.7) } else { (0.3, 0.95) }
+  change = ((share - start) / (end - start)).clamp(0.0, 1.0)
+  Posture.of(from).mixed(Posture.of(to), eased(change)).striding(share)
 }
 
 // Dancers face the way that they last went across the picture.
