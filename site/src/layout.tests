@@ -1,4 +1,5 @@
 import test_tabs { BrowserTab, css, open_tab }
+import ./plates { plates }
 import ./playing { turn_to }
 
 with test_tabs
@@ -13,4 +14,26 @@ test "in half of a laptop's screen, the whole street is in sight" {
   tab.resize(960, 700)
   turn_to(tab, "Last Lap")
   expect bottom(tab, ".street") <= 700.0
+}
+
+// Phones both ways up, tablets, part of a screen and whole screens.
+const windows: List<(Int, Int)> = [
+  (375, 700), (844, 390), (620, 700), (768, 1024), (900, 600), (1024, 600), (1366, 768),
+  (1920, 1080),
+]
+
+test "in any window, the street and its controls can be seen together" {
+  set_time_limit(240s)
+  tab = open_tab("/")
+  for plate in plates {
+    turn_to(tab, plate.title)
+    for (width, height) in windows {
+      tab.resize(width, height)
+
+      // Only in a very low window does the heading have to be scrolled away.
+      top = if height < 600 { ".street" } else { ".plate" }
+      expect bottom(tab, ".controls") - tab.bounding_box(css(top)).y <= F64(height)
+      expect tab.bounding_box(css(".street")).height >= 160.0
+    }
+  }
 }
