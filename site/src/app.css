@@ -49,10 +49,15 @@ aside {
 
 @media (max-width: 62rem) {
   .plate { display: block; padding: 1rem .9rem 1.5rem; outline-offset: -.4rem }
-  .scene { height: auto; padding-right: 0 }
+  .scene { height: auto; max-height: max(27rem, 100dvh - 5.4rem); padding-right: 0 }
   .subtitle { display: none }
   header { flex-direction: column }
   nav { margin: 0 }
   h2 { font-size: 1.3rem }
   aside { padding: .6rem 0 0; border-top: 1px solid var(--rule); border-left: 0 }
+}
+
+/* The controls are stacked here, and in a low window they'd leave no room for the street. */
+@media (max-width: 40rem) {
+  .scene { max-height: max(34rem, 100dvh - 5.4rem) }
 }
