@@ -1,6 +1,6 @@
 import test_tabs { BrowserTab, css, open_tab }
 import ./plates { plates }
-import ./playing { turn_to }
+import ./playing { lead, turn_to }
 
 with test_tabs
 
@@ -36,4 +36,13 @@ test "in any window, the street and its controls can be seen together" {
       expect tab.bounding_box(css(".street")).height >= 160.0
     }
   }
+}
+
+test "Start over doesn't slide into Undo's place when a plate ends" {
+  tab = open_tab("/")
+  tab.resize(1366, 768)
+  lead(tab, "eeeeeeennnww")
+  undo = tab.bounding_box("Undo")
+  lead(tab, "n")
+  expect tab.bounding_box("Start over").x >= undo.x + undo.width
 }
