@@ -46,3 +46,18 @@ test "Start over doesn't slide into Undo's place when a plate ends" {
   lead(tab, "n")
   expect tab.bounding_box("Start over").x >= undo.x + undo.width
 }
+
+test "in any window, Undo and Start over stay put throughout a game" {
+  set_time_limit(120s)
+  (width, height) = each(windows)
+  tab = open_tab("/")
+  tab.resize(width, height)
+  places = [tab.bounding_box("Undo"), tab.bounding_box("Start over")]
+
+  // These end in a plain step, a refusal and the arch.
+  for route in ["e", "eeeeenn", "eeeeeeennnwwn"] {
+    lead(tab, route)
+    expect [tab.bounding_box("Undo"), tab.bounding_box("Start over")] == places
+    tab.press("r")
+  }
+}
