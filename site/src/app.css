@@ -49,7 +49,7 @@ aside {
 
 @media (max-width: 62rem) {
   .plate { display: block; padding: 1rem .9rem 1.5rem; outline-offset: -.4rem }
-  .scene { height: auto; max-height: max(27rem, 100dvh - 5.4rem); padding-right: 0 }
+  .scene { height: clamp(27rem, 100dvh - 5.4rem, 65vw + 12rem); padding-right: 0 }
   .subtitle { display: none }
   header { flex-direction: column }
   nav { margin: 0 }
@@ -59,5 +59,5 @@ aside {
 
 /* The controls are stacked here, and in a low window they'd leave no room for the street. */
 @media (max-width: 40rem) {
-  .scene { max-height: max(34rem, 100dvh - 5.4rem) }
+  .scene { height: auto; max-height: max(34rem, 100dvh - 5.4rem) }
 }

@@ -13,7 +13,15 @@ p { margin: 0; text-align: center; text-wrap: balance }
 [role="status"] { grid-area: status; font-size: 1.05rem; font-style: italic; line-height: 1.25 }
 .refused { color: var(--madder) }
 
-.actions { grid-area: actions; display: flex; flex-wrap: wrap; justify-content: center; gap: .4rem }
+/* The row grows at the arch. If it were centered, Start over would slide into Undo's place. */
+.actions {
+  grid-area: actions;
+  align-self: end;
+  display: flex;
+  flex-wrap: wrap-reverse;
+  gap: .4rem;
+  padding-left: clamp(0rem, 100% - 28rem, 50% - 8rem);
+}
 
 .compass { grid-area: compass; display: grid; grid-template-areas: ". north ." "west south east"; gap: 3px }
 .compass button { width: 2.6rem; height: 2.6rem; padding: 0; border-color: var(--faded-ink); border-radius: 50% }
@@ -26,6 +34,7 @@ p { margin: 0; text-align: center; text-wrap: balance }
 /* The commentary goes last, so that a long one doesn't move the buttons from under a thumb. */
 @media (max-width: 40rem) {
   .controls { grid-template: "beat compass" "actions actions" "status status" minmax(4rem, auto) / 1fr auto; row-gap: .6rem }
+  .actions { flex-wrap: wrap; padding-left: min(50% - 8rem, 6rem) }
   .compass { margin-right: 1.5rem }
   .compass button { width: 3rem; height: 3rem }
 }
