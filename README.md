@@ -6,7 +6,15 @@ A quiet puzzle in twelve field guide plates. Lead a file of Carnival stilt dance
     stet test           # runs the tests, and `stet prove` proves the claims
     stet release        # writes the site to site/dist
 
-Step with the arrow keys, the compass or the arrows on the road. Z undoes, R starts over and H gives a hint. *The count*, in the margin, says how many steps ahead a low wire has to be for everyone to pass. Solve a plate, and the troupe dances your whole route through. The speaker button turns on a steel pan.
+Step with the arrow keys, the compass or the arrows on the road. Z undoes, R starts over and H gives a hint. *The count*, in the margin, says how many steps ahead a low wire has to be for everyone to pass. Its sentences give just the next two chances, whether or not a road of that length exists. Solve a plate, and the troupe dances your whole route through. The speaker button turns on a steel pan.
+
+## Questions for the owner
+
+- Should Start over be undoable? Today it, or R, drops the whole route at once, and only the earliest finish is kept.
+- Should the file be able to wait or turn back? The spec has only wires refuse a step. Here neither is offered, and allowing either would call for new plates.
+- Should a plate end only when the last dancer is through the arch? Today the leader ends it, and the page says "Everyone is through".
+- Should the count name only the distances that a road can give? Plate VIII opens with "Reach it in 2 or 4 steps", though the first that can be used is 9.
+- Should the page say when there's no way through? Today only Hint does. On Plates V, X and XII, a player can dance on for over 60 steps after the last chance.
 
 ## The rules
 
@@ -40,11 +48,12 @@ The solver's search isn't proved. Each time a puzzle is made, its answer is chec
 ## What's only tested
 
 - That the solver's route is the quickest. It's compared with trying every route on a small street, and with a separate solver's answers for the twelve plates.
-- Hints, the count, reading the maps, and a wire's exact heights between its poles and its middle.
+- Hints, the count, reading the maps, which squares a wire runs over, and its exact heights between its poles and its middle.
 - That nobody still has a low wire ahead when the leader arrives.
-- That the picture agrees with the rules. Each costume is traced from the page in each of its poses, and is less than 1 cm above the stated height, or 20 cm below it. On every plate, a dancer's outline is under a wire just when they clear it. That leaves out the width of the lines, the moments between beats, and a wire that passes in front of a dancer or behind them.
+- That the picture agrees with the rules. Each costume is traced from the page in each of its poses, and is less than 1 cm above the stated height, or 20 cm below it. On every plate, a dancer's outline is under a wire just when they clear it. Between beats, it stays under the wires on every step that they allow, at 22 or more moments a step. That leaves out the width of the lines, and a wire that passes in front of a dancer or behind them.
 - Refusals: the words, sketches and margin, for a leader, a follower, a bow under a slack wire, and two or three dancers at once.
 - The parade. On Plates III, VII and XII, which have all six dancers, each one's place and pose are followed frame by frame along a route that isn't the solver's.
+- That the street and its controls fit together, and Undo and Start over stay put, in windows of eight shapes.
 - The rest of the page: its controls, words, drawn positions and saving, in one tab or two.
 
 The rest of the artwork was checked by eye. Which notes are played is tested, but nobody has listened to them.
