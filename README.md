@@ -6,15 +6,7 @@ A quiet puzzle in twelve field guide plates. Lead a file of Carnival stilt dance
     stet test           # runs the tests, and `stet prove` proves the claims
     stet release        # writes the site to site/dist
 
-Step with the arrow keys, the compass or the arrows on the road. Z undoes, R starts over and H gives a hint. *The count*, in the margin, says how many steps ahead a low wire has to be for everyone to pass. Its sentences give just the next two chances, whether or not a road of that length exists. Solve a plate, and the troupe dances your whole route through. The speaker button turns on a steel pan.
-
-## Questions for the owner
-
-- Should Start over be undoable? Today it, or R, drops the whole route at once, and only the earliest finish is kept.
-- Should the file be able to wait or turn back? The spec has only wires refuse a step. Here neither is offered, and allowing either would call for new plates.
-- Should a plate end only when the last dancer is through the arch? Today the leader ends it, and the page says "Everyone is through".
-- Should the count name only the distances that a road can give? Plate VIII opens with "Reach it in 2 or 4 steps", though the first that can be used is 9.
-- Should the page say when there's no way through? Today only Hint does. On Plates V, X and XII, a player can dance on for over 60 steps after the last chance.
+Step with the arrow keys, the compass or the arrows on the road. Z undoes, R starts over and H gives a hint. *The count*, in the margin, says how many steps ahead a low wire has to be for everyone to pass. Solve a plate, and the troupe dances your whole route through. The speaker button turns on a steel pan.
 
 ## The rules
 
@@ -22,7 +14,10 @@ Step with the arrow keys, the compass or the arrows on the road. Z undoes, R sta
 - Each dancer repeats a cycle of poses: tall (4.0 m), bow (3.2 m) or sweep (2.4 m). Every plate opens on beat 1.
 - A step is allowed exactly when every dancer would be lower than every wire over their new square. Heights count on the beat, at the middle of a square. A refused step sketches and names whoever wouldn't clear.
 - Undo restores the beat along with the positions.
-- A plate ends when the leader reaches the arch, and the program has solved every plate before it's offered.
+- After Start over, Undo brings back the whole route with its beat, and the commentary says that it will. Further undos go a step at a time. The offer outlasts a hint, a step that isn't taken and a second Start over. It ends when a step is taken on that plate in any tab, or this tab turns to another plate or reloads.
+- The count names a distance only if exactly that many allowed steps can put the leader on a square with that mark, with every dancer in time to pass under it. It names the first two, however far off, or the only one, or says that no road reaches one in time. Its chart shows the timing alone, whatever the roads. Once the leader has arrived, it gives no advice on reaching wires.
+- Only Hint says outright that there's no way through.
+- A plate ends when the leader reaches the arch, which gives its number of beats. The program has solved every plate before it's offered.
 
 All plates are open from the start. The browser keeps each plate's route and earliest finish. Tabs that show the same plate follow each other's moves. With reduced motion, dancers don't glide, and the parade plays only when it's asked for.
 
