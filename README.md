@@ -6,7 +6,7 @@ A quiet puzzle in twelve field guide plates. Lead a file of Carnival stilt dance
     stet test           # runs the tests, and `stet prove` proves the claims
     stet release        # writes the site to site/dist
 
-Step with the arrow keys, the compass or the arrows on the road. Z undoes, R starts over and H gives a hint. *The count*, in the margin, says how many steps ahead a low wire has to be for everyone to pass. Solve a plate, and the troupe dances your whole route through. The speaker button turns on a steel pan.
+Step with the arrow keys, the compass or the arrows on the road. Z undoes, R starts over and H gives a hint. On a layout with no Latin letters, so do the keys in their places. *The count*, in the margin, says how many steps ahead a low wire has to be for everyone to pass. Solve a plate, and the troupe dances your whole route through. The speaker button turns on a steel pan.
 
 ## The rules
 
@@ -49,6 +49,7 @@ The solver's search isn't proved. Each time a puzzle is made, its answer is chec
 - Refusals: the words, sketches and margin, for a leader, a follower, a bow under a slack wire, and two or three dancers at once.
 - The parade. On Plates III, VII and XII, which have all six dancers, each one's place and pose are followed frame by frame along a route that isn't the solver's.
 - That the street and its controls fit together, and Undo and Start over stay put, in windows of eight shapes.
+- The letter keys, as Chromium reports them from a dozen or so layouts.
 - The rest of the page: its controls, words, drawn positions and saving, in one tab or two.
 
 The rest of the artwork was checked by eye. Which notes are played is tested, but nobody has listened to them.

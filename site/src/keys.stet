@@ -1,3 +1,4 @@
+import unicode
 import widgets/shortcuts { Command }
 import ./game
 import ./rules/grid { Direction }
@@ -23,11 +24,18 @@ const alternatives: List<Command<Move>> = [
 var listener = shortcuts.Listener()
 
 pub fn press(event: KeyEvent) {
-  move = @listener.press(event, commands + alternatives) else return
+  move = @listener.press(in_latin(event), commands + alternatives) else return
   match move {
     :step(direction) => game.step(direction)
     :undo => game.undo()
     :start_over => game.start_over()
     :hint => game.ask_for_hint()
   }
+}
+
+// A key that types in another alphabet stands for the Latin letter in its place.
+fn in_latin(event: KeyEvent) -> KeyEvent {
+  is_latin = event.key.chars.all(typed => unicode.script(typed) is :latin | :common | :inherited)
+  letter = event.code.strip_prefix("Key") else return event
+  if is_latin { event } else { KeyEvent { ..event, key: letter.lower_ascii() } }
 }
