@@ -58,3 +58,18 @@ test "every plate can be played to its end" {
     == "Everyone is through in {solution.beat()} beats, and nobody changed a step. There’s no quicker way."
   expect tab.count(css(".actions .primary")) == if index < 11 { 1 } else { 0 }
 }
+
+test "at rest, a finished plate has nobody left outside the arch" {
+  set_time_limit(120s)
+  tab = open_tab("/")
+  tab.set_frame_rate(10)
+  lead(tab, first_solution)
+  wait(12s)
+  expect beat(tab) == 14 and status(tab).starts_with("Everyone is through in 14 beats")
+  expect tab.count(css(".dancer")) == 0
+  tab.reload()
+  expect beat(tab) == 14 and tab.count(css(".dancer")) == 0
+  tab.click("Undo")
+  expect beat(tab) == 13 and drawn_at(tab, "odile") == spot(7, 1)
+  expect drawn_at(tab, "kwesi") == spot(8, 1) and drawn_at(tab, "marisol") == spot(9, 1)
+}
