@@ -1,6 +1,7 @@
 // Watches the parade frame by frame, beside a plain model that uses none of the game's code.
 import test_tabs { BrowserTab, becomes_true, css, open_tab, wait }
 import ./playing { beat, lead, lean, spot, turn_to }
+import ./rules/dancers { Pose }
 
 with test_tabs
 
@@ -9,6 +10,12 @@ const beats_per_frame = 0.22
 
 // The file is listed from its leader back, with each dancer's starting column and row.
 data Dance { title: Text, file: List<(Text, Int, Int)>, route: Text }
+
+const first_plate = Dance {
+  title: "Beside the Pole",
+  file: [("odile", 2, 4), ("kwesi", 1, 4), ("marisol", 0, 4)],
+  route: "eeeeeeennnwwn",
+}
 
 // None of these routes is the solver's, and between them they have all six dancers.
 const pair = Dance {
@@ -47,10 +54,11 @@ fn lean_after(name: Str, beats: Int) -> F64 {
   }
 }
 
-// Where a dancer should be drawn after some beats.
+// Where a dancer should be drawn after some beats. They go straight on through the arch.
 fn point_after(dance: Dance, place: Int, beats: Int) -> (F64, F64) {
   (_, first_column, first_row) = dance.file[max(place - beats, 0)]
-  walked = dance.route.bytes[..max(beats - place, 0)]
+  onward = dance.route + dance.route[dance.route.size - 1..]
+  walked = onward.bytes[..max(beats - place, 0)]
   column = first_column + walked.count(way => way == 'e') - walked.count(way => way == 'w')
   row = first_row + walked.count(way => way == 's') - walked.count(way => way == 'n')
   (F64(column * 64 - row * 19), F64(row * 54))
@@ -65,8 +73,19 @@ fn expect_frame(tab: BrowserTab, dance: Dance, elapsed: F64) {
   (last, next, nearest) = (whole(elapsed.floor()), whole(elapsed.ceil()), whole(elapsed.round()))
   share = elapsed - F64(last)
   shown = (beat(tab) else 0) - 1
-  expect (F64(shown) - elapsed).abs() < 0.501
+  expect (F64(shown) - min(elapsed, F64(dance.route.size))).abs() < 0.501
   for place, (name, _, _) in dance.file {
+    // A dancer leaves the street a beat after reaching the arch.
+    past_the_arch = elapsed - F64(dance.route.size + place)
+    if past_the_arch > 0.999 {
+      expect past_the_arch < 1.001 or tab.count(css(".dancer.{name}")) == 0
+      continue
+    }
+
+    opacity = tab.attribute(css(".dancer.{name}"), "opacity") else "1"
+    expect past_the_arch > 0.001 or opacity.to_float() == 1.0
+    expect past_the_arch < 0.5 or (opacity.to_float() else 1.0) < 0.9
+
     (from, to) = (point_after(dance, place, last), point_after(dance, place, next))
     at = transform_numbers(tab, ".dancer.{name}")
     expect (from.0 + (to.0 - from.0) * share - at[0]).abs() < 0.1
@@ -76,7 +95,11 @@ fn expect_frame(tab: BrowserTab, dance: Dance, elapsed: F64) {
     (before, after) = (lean_after(name, last), lean_after(name, next))
     expect min(before, after) <= leaning <= max(before, after)
     is_on_the_beat = (elapsed - F64(nearest)).abs() <= beats_per_frame / 2.0
-    if is_on_the_beat { expect (leaning - lean_after(name, nearest)).abs() < 3.0 }
+    if is_on_the_beat {
+      expect (leaning - lean_after(name, nearest)).abs() < 3.0
+      in_margin = tab.texts(css(".wears-{name} .cycle [aria-current]"))[0]
+      expect lean(Pose.from_name(in_margin) else panic("it's a pose")) == lean_after(name, nearest)
+    }
   }
 }
 
@@ -94,10 +117,10 @@ fn expect_parade(tab: BrowserTab, dance: Dance) {
     if leader_at(tab, dance) == start { wait(frame) }
   }
 
-  // The last few frames see that everyone stays at the arch.
-  length = F64(dance.route.size)
+  // The last few frames see that the street stays empty.
+  length = F64(dance.route.size + dance.file.size)
   for frames in 1..whole((length / beats_per_frame).ceil()) + 4 {
-    expect_frame(tab, dance, min(F64(frames) * beats_per_frame, length))
+    expect_frame(tab, dance, F64(frames) * beats_per_frame)
     wait(frame)
   }
 }
@@ -111,7 +134,7 @@ fn open_plate(dance: Dance) -> BrowserTab {
 
 test "every dancer keeps to the player's own route, in their own pose and at one pace" {
   set_time_limit(480s)
-  dance = each(pair, trio, quartet)
+  dance = each(first_plate, pair, trio, quartet)
   tab = open_plate(dance)
   lead(tab, dance.route)
   expect_parade(tab, dance)
@@ -142,7 +165,7 @@ test "with reduced motion, the parade waits until it's asked for" {
   tab = open_plate(pair)
   tab.set_reduced_motion(true)
   lead(tab, pair.route)
-  expect not becomes_true(4s, () => leader_at(tab, pair) != spot(8, 0))
+  expect not becomes_true(4s, () => tab.count(css(".dancer")) > 0)
   tab.click("Watch again")
   expect_parade(tab, pair)
 }
