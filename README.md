@@ -17,7 +17,8 @@ Step with the arrow keys, the compass or the arrows on the road. Z undoes, R sta
 - After Start over, Undo brings back the whole route with its beat, and the commentary says that it will. Further undos go a step at a time. The offer outlasts a hint, a step that isn't taken and a second Start over. It ends when a step is taken on that plate in any tab, or this tab turns to another plate or reloads.
 - The count names a distance only if exactly that many allowed steps can put the leader on a square with that mark, with every dancer in time to pass under it. It names the first two, however far off, or the only one, or says that no road reaches one in time. Its chart shows the timing alone, whatever the roads. Once the leader has arrived, it gives no advice on reaching wires.
 - Only Hint says outright that there's no way through.
-- A plate ends when the leader reaches the arch, which gives its number of beats. The program has solved every plate before it's offered.
+- A plate ends when the leader reaches the arch, which gives its number of beats. In the parade, each dancer then dances through in turn and leaves the street, while the page's beat stays at that number. At rest, a finished plate's street is empty.
+- The program has solved every plate before it's offered.
 
 All plates are open from the start. The browser keeps each plate's route and earliest finish. Tabs that show the same plate follow each other's moves. With reduced motion, dancers don't glide, and the parade plays only when it's asked for.
 
@@ -44,10 +45,10 @@ The solver's search isn't proved. Each time a puzzle is made, its answer is chec
 
 - That the solver's route is the quickest. It's compared with trying every route on a small street, and with a separate solver's answers for the twelve plates.
 - Hints, the count, reading the maps, which squares a wire runs over, and its exact heights between its poles and its middle.
-- That nobody still has a low wire ahead when the leader arrives.
+- That nobody still has a low wire ahead when the leader arrives, and that there's none beyond the arch.
 - That the picture agrees with the rules. Each costume is traced from the page in each of its poses, and is less than 1 cm above the stated height, or 20 cm below it. On every plate, a dancer's outline is under a wire just when they clear it. Between beats, it stays under the wires on every step that they allow, at 22 or more moments a step. That leaves out the width of the lines, and a wire that passes in front of a dancer or behind them.
 - Refusals: the words, sketches and margin, for a leader, a follower, a bow under a slack wire, and two or three dancers at once.
-- The parade. On Plates III, VII and XII, which have all six dancers, each one's place and pose are followed frame by frame along a route that isn't the solver's.
+- The parade. On Plates I, III, VII and XII, which have all six dancers, each one's place and pose are followed frame by frame, through the arch and off the street. Three of those routes aren't the solver's. On every plate, each dancer is in the arch in turn.
 - That the street and its controls fit together, and Undo and Start over stay put, in windows of eight shapes.
 - The letter keys, as Chromium reports them from a dozen or so layouts.
 - The rest of the page: its controls, words, drawn positions and saving, in one tab or two.

@@ -11,7 +11,10 @@ pub var notice: Notice? = none
 
 pub live plate = plates[@plate_index]
 pub live is_at_start = @procession.beat() == 1
-pub live shown_beat = motion.parade_beat else @procession.beat()
+
+// The dances go on while the file follows its leader through the arch, but those beats don't count.
+pub live danced_beat = motion.parade_beat else @procession.beat()
+pub live shown_beat = min(@danced_beat, @procession.beat())
 
 // The dancers who wouldn't have cleared the wires, while a refused step is being shown.
 pub live too_tall = if @notice is some(:refused(direction)) {

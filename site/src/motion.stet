@@ -22,7 +22,7 @@ pub live placements = choreography.placements(@troupe, @trail, @moment)
 
 // The beat that the parade has reached, while there is one.
 pub live parade_beat = if parade.running {
-  Beat.of(@moment.round().to_int_clamped(1, @trail.size))
+  Beat.of(@moment.round().to_int_clamped(1, @trail.size + 1))
 } else {
   none
 }
@@ -32,7 +32,12 @@ pub fn jump_to(procession: Procession) {
   end_parade()
   @troupe = procession.level.troupe
   @trail = procession.trail
-  @moment = F64(procession.beat())
+  @moment = F64(resting_beat(procession))
+}
+
+// Once the leader has arrived, the picture rests only when the last dancer has left the street.
+fn resting_beat(procession: Procession) -> Beat {
+  procession.beat() + if procession.has_arrived() { procession.level.troupe.size } else { 0 }
 }
 
 pub action walk(procession: Procession) {
@@ -42,20 +47,20 @@ pub action walk(procession: Procession) {
   adopt_trail(procession)
   if prefers_stillness() {
     if procession.beat() > latest_beat() { band.play(@troupe, procession.beat()) }
-    @moment = F64(procession.beat())
+    @moment = F64(resting_beat(procession))
     return
   }
 
   await move_to(F64(procession.beat()), walking_speed, hurry: 4.0)
-  if procession.has_arrived() { parade(procession.beat(), interval) }
+  if procession.has_arrived() { parade(resting_beat(procession), interval) }
 }
 
 pub fn replay(procession: Procession) {
   jump_to(procession)
-  parade(procession.beat(), 0s)
+  parade(resting_beat(procession), 0s)
 }
 
-// Dances the whole route at one even pace.
+// Dances the whole route, and on through the arch, at one even pace.
 action parade(last_beat: Beat, delay: Duration) {
   restart if running
 
@@ -93,12 +98,15 @@ fn move_to(target: F64, speed: F64, hurry: F64 = 0.0) {
     reach = max(speed, hurry * (target - @moment).abs()) * seconds_between(last_frame, now)
     last_beat = latest_beat()
     @moment = target.clamp(@moment - reach, @moment + reach)
-    if latest_beat() > last_beat { band.play(@troupe, latest_beat()) }
+    if latest_beat() > last_beat {
+      band.play(@placements.map(shown => shown.dancer), latest_beat())
+    }
+
     last_frame = now
   }
 }
 
-fn latest_beat() -> Beat { @moment.floor().to_int_clamped(1, @trail.size) }
+fn latest_beat() -> Beat { @moment.floor().to_int_clamped(1, @trail.size + 1) }
 
 // A hidden tab gets no frames, so a long gap counts as a short one.
 fn seconds_between(earlier: F64, later: F64) -> F64 { (later - earlier).clamp(0.0, 100.0) / 1000.0 }

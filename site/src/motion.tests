@@ -20,7 +20,9 @@ test "a solved plate is danced again from the start, without a pause" {
   }
 
   wait(4s)
-  expect beat(tab) == 14 and drawn_at(tab, "odile") == spot(7, 0)
+  expect beat(tab) == 14
+  wait(2s)
+  expect beat(tab) == 14 and tab.count(css(".dancer")) == 0
   tab.click("Watch again")
   expect beat(tab) == 1
 }
@@ -30,7 +32,7 @@ test "the parade stops for an undo, a fresh start or another plate" {
   tab = open_tab("/")
   tab.set_frame_rate(10)
   lead(tab, first_solution)
-  wait(each(0s, 1200ms, 4s))
+  wait(each(0s, 1200ms, 4s, 8s))
   (button, count, place) =
     each(("Undo", 13, spot(7, 1)), ("Start over", 1, spot(2, 4)), ("On to Plate II", 1, spot(1, 3)))
   tab.click(button)
@@ -67,6 +69,8 @@ test "at rest, a finished plate has nobody left outside the arch" {
   wait(12s)
   expect beat(tab) == 14 and status(tab).starts_with("Everyone is through in 14 beats")
   expect tab.count(css(".dancer")) == 0
+  expect tab.attribute(css(".street"), "aria-label")
+    == "A Carnival street. Everyone is through the arch, at column 8, row 1."
   tab.reload()
   expect beat(tab) == 14 and tab.count(css(".dancer")) == 0
   tab.click("Undo")

@@ -7,7 +7,7 @@ import ./rules/dancers { Beat, Dancer }
 pub view Studies() {
   <ol class="studies" aria-label="The dancers, from the leader back">
     for place, dancer in game.procession.level.troupe key dancer {
-      <Study dancer={dancer} number={place + 1} beat={game.shown_beat}/>
+      <Study dancer={dancer} number={place + 1} beat={game.danced_beat}/>
     }
   </ol>
 }

@@ -99,6 +99,10 @@ pub fn crossing_advice(procession: Procession, needed: Pose) -> Text {
 // The picture in words, for someone who can't see it.
 pub fn street_description(procession: Procession) -> Text {
   leader = procession.square_of(0)
+  if procession.has_arrived() {
+    return "A Carnival street. Everyone is through the arch, at {address(leader)}."
+  }
+
   var text = "A Carnival street. The leader is at {address(leader)}, and the arch is at {address(procession.level.gate)}."
   for way in Direction.all.filter(direction => procession.is_open(direction)) {
     wire = procession.level.headroom(leader.toward(way))

@@ -4,25 +4,39 @@ import ./posture { Posture }
 import ./projection { Point, center, mix }
 
 // `facing` is 1 for the right and -1 for the left, and passes between them in a turn.
-pub data Placement { key dancer: Dancer, at: Point, facing: F64, posture: Posture }
+pub data Placement { key dancer: Dancer, at: Point, facing: F64, posture: Posture, opacity: F64 }
 
 // Where everyone is at a moment that may fall between beats, listed from the back of the picture.
+// From the trail's end, each dancer goes straight on for one more beat, fading, and is then gone.
 pub fn placements(troupe: [Dancer], trail: [Square], moment: F64) -> List<Placement> {
   beat = moment.floor().to_int() else panic("a moment is a number")
   share = moment - F64(beat)
-  List
-    .filled_by(troupe.size, place => {
-      dancer = troupe[place]
-      from = troupe.size + beat - place - 2
-      to = min(from + 1, trail.size - 1)
-      Placement {
-        dancer,
-        at: center(trail[from]).mixed(center(trail[to]), share),
-        facing: mix(facing(trail, from), facing(trail, to), eased(eased(share))),
-        posture: between(dancer.pose_on(beat), dancer.pose_on(beat + 1), share),
-      }
+  var shown = List<Placement>()
+  for place, dancer in troupe {
+    from = troupe.size + beat - place - 2
+    if from >= trail.size { continue }
+    is_leaving = from == trail.size - 1
+    here = center(trail[from])
+    next = if is_leaving {
+      center(trail[from - 1]).mixed(here, 2.0)
+    } else {
+      center(trail[from + 1])
+    }
+
+    shown.push(Placement {
+      dancer,
+      at: here.mixed(next, share),
+      facing: mix(
+        facing(trail, from),
+        facing(trail, min(from + 1, trail.size - 1)),
+        eased(eased(share)),
+      ),
+      posture: between(dancer.pose_on(beat), dancer.pose_on(beat + 1), share),
+      opacity: if is_leaving { 1.0 - eased(share) } else { 1.0 },
     })
-    .sorted_by(placement => placement.at.y)
+  }
+
+  shown.sorted_by(placement => placement.at.y)
 }
 
 // A crest gets to a wire ahead of the stilts, and the wings leave it after them. So dancers sink
