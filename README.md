@@ -6,7 +6,7 @@ A quiet puzzle in twelve field guide plates. Lead a file of Carnival stilt dance
     stet test           # runs the tests, and `stet prove` proves the claims
     stet release        # writes the site to site/dist
 
-Step with the arrow keys, the compass or the arrows on the road. Z undoes, R starts over and H gives a hint. On a layout with no Latin letters, so do the keys in their places. *The count*, in the margin, says how many steps ahead a low wire has to be for everyone to pass. Solve a plate, and the troupe dances your whole route through. The speaker button turns on a steel pan.
+Step with the arrow keys, the compass or the arrows on the road. Z undoes, R starts over and H gives a hint. On a layout with no Latin letters, so do the keys in their places. *The count*, in the margin, says how long a road to a low wire has to be for everyone to pass. Solve a plate, and the troupe dances your whole route through. The speaker button turns on a steel pan.
 
 ## The rules
 
@@ -44,7 +44,8 @@ The solver's search isn't proved. Each time a puzzle is made, its answer is chec
 ## What's only tested
 
 - That the solver's route is the quickest. It's compared with trying every route on a small street, and with a separate solver's answers for the twelve plates.
-- Hints, the count, reading the maps, which squares a wire runs over, and its exact heights between its poles and its middle.
+- The count. Its distances are compared with trying every road for 200 steps, from random places on the twelve plates. Its longest searches are timed in Chromium.
+- Hints, reading the maps, which squares a wire runs over, and its exact heights between its poles and its middle.
 - That nobody still has a low wire ahead when the leader arrives, and that there's none beyond the arch.
 - That the picture agrees with the rules. Each costume is traced from the page in each of its poses, and is less than 1 cm above the stated height, or 20 cm below it. On every plate, a dancer's outline is under a wire just when they clear it. Between beats, it stays under the wires on every step that they allow, at 22 or more moments a step. That leaves out the width of the lines, and a wire that passes in front of a dancer or behind them.
 - Refusals: the words, sketches and margin, for a leader, a follower, a bow under a slack wire, and two or three dancers at once.

@@ -139,14 +139,14 @@ test "the count shows how far off a low wire has to be" {
   tab = open_tab("/")
   expect tab.texts(css(".column.needs-bow")) == ["2"]
   expect tab.texts(css(".key li"))
-    == ["A high wire. Anyone passes, on any beat.", "Needs a bow. Reach it in 2 or 26 steps."]
+    == ["A high wire. Anyone passes, on any beat.", "Needs a bow. Reach it in 2 steps."]
 
   // Kwesi is a square behind, so he bows two, six and ten squares ahead of Odile.
   expect tab.attribute(css(".contour.wears-kwesi polyline"), "points")
     == "69,0 92,8 115,0 138,0 161,0 184,8 207,0 230,0 253,0 276,8 299,0 322,0"
   lead(tab, "eee")
   expect tab.count(css(".column.needs-bow")) == 0
-  expect tab.texts(css(".key .needs-bow")) == ["Needs a bow. Reach it in 23 or 59 steps."]
+  expect tab.texts(css(".key .needs-bow")) == ["Needs a bow. No road from here reaches one in time."]
 }
 
 test "a hint marks the next step, or says how far to undo" {

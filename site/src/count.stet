@@ -12,25 +12,33 @@ fn column_x(steps: Int) -> Int { 46 + steps * 23 }
 
 fn dip(pose: Pose) -> Int { Int(pose) * 8 }
 
-// Lines the dances up by square instead of by beat, so that a place for a wire shows as a column.
 pub view Count(procession: Procession) {
-  height = 24 + procession.level.troupe.size * row_height
-
   <section class="count">
-    <h3>"The count " <i>"as each dancer will reach the squares ahead"</i></h3>
-    <svg class="chart" viewBox="0 0 336 {height}" aria-hidden="true">
-      for steps in 1..=steps_shown {
-        <g class="column needs-{forecast.tallest_on_reaching(procession, steps).name}">
-          <rect x={column_x(steps) - 10} width="20" height={height} rx="4"/>
-          <text x={column_x(steps)} y="14">"{steps}"</text>
-        </g>
-      }
-      for place in 0..procession.level.troupe.size {
-        <Contour procession={procession} place={place}/>
-      }
-    </svg>
+    if procession.has_arrived() {
+      <h3>"The count"</h3>
+    } else {
+      <h3>"The count " <i>"as each dancer will reach the squares ahead"</i></h3>
+      <Chart procession={procession}/>
+    }
     <Key procession={procession}/>
   </section>
+}
+
+// Lines the dances up by square instead of by beat, so that a place for a wire shows as a column.
+view Chart(procession: Procession) {
+  height = 24 + procession.level.troupe.size * row_height
+
+  <svg class="chart" viewBox="0 0 336 {height}" aria-hidden="true">
+    for steps in 1..=steps_shown {
+      <g class="column needs-{forecast.tallest_on_reaching(procession, steps).name}">
+        <rect x={column_x(steps) - 10} width="20" height={height} rx="4"/>
+        <text x={column_x(steps)} y="14">"{steps}"</text>
+      </g>
+    }
+    for place in 0..procession.level.troupe.size {
+      <Contour procession={procession} place={place}/>
+    }
+  </svg>
 }
 
 view Contour(procession: Procession, place: Int) {

@@ -49,7 +49,11 @@ view Trail() {
 
 view Dancers() {
   for placement in motion.placements {
-    <g class="dancer {placement.dancer.name}" transform="translate({placement.at.text()})" opacity={placement.opacity}>
+    <g
+      class="dancer {placement.dancer.name}"
+      transform="translate({placement.at.text()})"
+      opacity={placement.opacity}
+    >
       <ellipse class="shadow" rx="19" ry="5"/>
       <g transform="scale({placement.facing} 1)">
         <Figure dancer={placement.dancer} posture={placement.posture}/>

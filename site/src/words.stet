@@ -87,8 +87,13 @@ fn progress(procession: Procession) -> Text {
 
 pub fn crossing_advice(procession: Procession, needed: Pose) -> Text {
   if needed == :tall { return "A high wire. Anyone passes, on any beat." }
-  distances = match forecast.openings(procession, needed) {
-    [] => return "Needs a {needed.name}, which this file can’t time."
+  if forecast.openings(procession, needed).is_empty() {
+    return "Needs a {needed.name}, which this file can’t time."
+  }
+
+  if procession.has_arrived() { return "Needs a {needed.name}." }
+  distances = match forecast.distances(procession, needed) {
+    [] => return "Needs a {needed.name}. No road from here reaches one in time."
     [only] => steps(only)
     [first, second, ..] => "{first} or {second} steps"
   }

@@ -4,7 +4,7 @@ import ./procession { Procession }
 
 // Searches breadth first, and returns the procession as it would be at its earliest arrival.
 pub fn solve(from: Procession) -> Procession? {
-  var waiting = Deque<Procession>(), seen = Set<(List<Square>, Int)>()
+  var waiting = Deque<Procession>(), seen = Set<Situation>()
   waiting.push_back(from)
   while waiting.pop_front() is some(procession) {
     if procession.has_arrived() { return procession }
@@ -18,9 +18,11 @@ pub fn solve(from: Procession) -> Procession? {
   none
 }
 
+pub type Situation = (List<Square>, Int)
+
 // Two processions have the same future if they're on the same squares, at the same point in every
 // dance.
-fn situation(procession: Procession) -> (List<Square>, Int) {
+pub fn situation(procession: Procession) -> Situation {
   file = List.filled_by(procession.level.troupe.size, place => procession.square_of(place))
   (file, procession.beat() % common_period)
 }

@@ -1,0 +1,113 @@
+import test_tabs { BrowserTab, css, open_tab }
+import ./plates { plates }
+import ./playing { lead, turn_to }
+import ./rules/grid { Direction, Square }
+
+const no_road = "No road from here reaches one in time."
+
+fn advice(tab: BrowserTab, mark: Str) -> Text { tab.texts(css(".key .needs-{mark}")).join(" ") }
+
+test "the count names only the distances that a road can give" with test_tabs {
+  set_time_limit(120s)
+  (title, route, mark, words) = each(
+    ("Beside the Pole", "", "bow", "Reach it in 2 steps."),
+    ("Beside the Pole", "e", "bow", "Reach it in 1 step."),
+    ("A Turn Around the Fountain", "", "bow", "Reach it in 14 or 26 steps."),
+    ("The Long Bow", "", "bow", "Reach it in 9 or 14 steps."),
+    ("The Long Bow", "", "sweep", no_road),
+    ("Three Lines Low", "", "bow", "Reach it in 7 or 21 steps."),
+    ("Three Lines Low", "", "sweep", "Reach it in 26 or 62 steps."),
+    ("Last Lap", "neess", "bow", "Reach it in 96 or 120 steps."),
+  )
+  tab = open_tab("/")
+  turn_to(tab, title)
+  lead(tab, route)
+  expect advice(tab, mark) == "Needs a {mark}. {words}"
+}
+
+test "the count follows a step past the last turning, and its undo" with test_tabs {
+  tab = open_tab("/")
+  tab.click("Next plate")
+  lead(tab, "eeee")
+  expect advice(tab, "bow") == "Needs a bow. Reach it in 10 or 34 steps."
+  lead(tab, "e")
+  expect advice(tab, "bow") == "Needs a bow. {no_road}"
+  tab.click("Undo")
+  expect advice(tab, "bow") == "Needs a bow. Reach it in 10 or 34 steps."
+}
+
+test "a file that can't time a sweep is told so, whatever the roads" with test_tabs {
+  tab = open_tab("/")
+  turn_to(tab, "The Four Bridges")
+  expect advice(tab, "sweep") == "Needs a sweep, which this file can’t time."
+}
+
+test "once the leader has arrived, the count only explains the marks" with test_tabs {
+  tab = open_tab("/")
+  lead(tab, "eeeeeeennnwwn")
+  expect tab.texts(css(".key li")) == ["A high wire. Anyone passes, on any beat.", "Needs a bow."]
+  expect tab.count(css(".chart")) == 0
+  tab.click("Undo")
+  expect advice(tab, "bow") == "Needs a bow. {no_road}" and tab.count(css(".chart")) == 1
+}
+
+// No plate's count ever names a distance this great.
+const horizon = 200
+
+// Moves every file that there could be by hand, a beat at a time, and leaves none out.
+fn distances_by_every_road(from: Procession, needed: Pose) -> List<Int> {
+  (level, troupe) = (from.level, from.level.troupe)
+  (lowest, highest) = if needed == :bow { (321, 400) } else { (241, 320) }
+  var files = Set.of([from.stances().map(stance => stance.square)]), found = List<Int>()
+  for steps in 1..=horizon {
+    beat = from.beat() + steps
+    var moved = Set<List<Square>>()
+    for file in files {
+      for direction in Direction.all {
+        ahead = file[0].toward(direction)
+        if file[0] == level.gate or ahead == file[1] or not level.is_street(ahead) { continue }
+        next = [ahead] + file[..file.size - 1]
+        clearing = List.filled_by(next.size, i => level.clears(troupe[i].pose_on(beat), next[i]))
+        if not clearing.has(false) { _ = moved.add(next) }
+      }
+    }
+
+    files = moved
+    heights = List.filled_by(troupe.size, i => troupe[i].pose_on(beat + i).height)
+    if heights.all(height => height < lowest)
+        and files.any(file => lowest <= (level.headroom(file[0]) else 0) <= highest) {
+      found.push(steps)
+    }
+
+    if found.size == 2 { break }
+  }
+
+  found
+}
+
+test "wherever a player has wandered, the count agrees with trying every road" (
+  plate: u8,
+  wandering: List<[Direction; 12]>,
+) {
+  set_time_limit(120s)
+  var procession = plates[Int(plate) % plates.size].puzzle.opening
+  for stretch in wandering {
+    for direction in stretch { _ = procession.step(direction) }
+  }
+
+  for needed in [Pose.bow, :sweep] {
+    expect forecast.distances(procession, needed) == distances_by_every_road(procession, needed)
+  }
+}
+
+test "on every beat of every solution, the count agrees with trying every road" {
+  set_time_limit(120s)
+  var procession = plates[each(0..plates.size)].puzzle.solution
+  for _ in 0..procession.beat() {
+    for needed in [Pose.bow, :sweep] {
+      expect forecast.distances(procession, needed) == distances_by_every_road(procession, needed)
+    }
+
+    procession.undo()
+  }
+}
