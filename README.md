@@ -31,6 +31,7 @@ These hold for any street and troupe. They say nothing about a call that panics,
 - A step that's offered is taken exactly when every dancer would clear every wire. A refused one changes nothing, and the dancers who are blamed are just those who wouldn't clear.
 - Every procession set out from its level's start. Nobody in it has touched a wire on any beat so far, left the street or shared a square, the file has no gaps, and the leader hasn't gone past the arch.
 - A step takes one beat, and a step followed by an undo leaves the procession exactly as it was.
+- Start over followed by Undo leaves the route, the positions and the beat exactly as they were. A second Start over, or a step that isn't taken, changes nothing, and a step that's taken ends the offer. What hints, other tabs, turning the plate and reloading do to it is only tested.
 - Following a procession's route from the start gives the same procession again. Any other route is followed up to its first step that isn't allowed, and no further. Keeping a route in the browser is only tested.
 - All six dancers keep their cycles on every beat: Odile bows on every third, Kwesi on every fourth, and so on.
 - A wire is at full height at its poles, and never rises toward its middle. Over a middle square, it's lower by its whole sag.

@@ -9,7 +9,7 @@ pub view Controls() {
   <div class="controls">
     <p class="beat">"Beat " <b>"{game.shown_beat}"</b></p>
     <p role="status" class.refused={not game.too_tall.is_empty()}>
-      {words.commentary(game.procession, game.notice, game.plate.puzzle.solution.beat())}
+      {words.commentary(game.attempt, game.notice, game.plate.puzzle.solution.beat())}
     </p>
     <Actions/>
     <Compass/>
@@ -18,7 +18,7 @@ pub view Controls() {
 
 view Actions() {
   <div class="actions">
-    <button disabled={game.is_at_start} on.click={game.undo()}>
+    <button disabled={not game.can_undo} on.click={game.undo()}>
       <Icon name={icons.undo_2}/>"Undo"
     </button>
     <button disabled={game.is_at_start} on.click={game.start_over()}>"Start over"</button>

@@ -1,16 +1,19 @@
 import ./motion
 import ./notebook
 import ./plates { plates }
+import ./rules/attempt { Attempt }
 import ./rules/grid { Direction }
 import ./rules/solver
 import ./words { Notice }
 
 pub var plate_index = 0
-pub var procession = plates[0].puzzle.opening
+pub var attempt = Attempt(plates[0].puzzle.opening)
 pub var notice: Notice? = none
 
 pub live plate = plates[@plate_index]
+pub live procession = @attempt.procession
 pub live is_at_start = @procession.beat() == 1
+pub live can_undo = not @is_at_start or @attempt.dropped is not none
 
 // The dances go on while the file follows its leader through the arch, but those beats don't count.
 pub live danced_beat = motion.parade_beat else @procession.beat()
@@ -35,21 +38,22 @@ task keep_up_with_other_tabs {
 }
 
 pub fn turn_to(index: Int) {
-  open(index)
+  if index != @plate_index { open(index) }
   notebook.move_bookmark(@plate.numeral)
 }
 
 fn open(index: Int) {
   @plate_index = index
-  @procession = @plate.puzzle.opening
-  @procession.follow(notebook.route(@plate.numeral))
+  var saved = @plate.puzzle.opening
+  saved.follow(notebook.route(@plate.numeral))
+  @attempt = Attempt(saved)
   @notice = none
   motion.jump_to(@procession)
 }
 
 pub fn step(direction: Direction) {
   if @procession.has_arrived() { return }
-  if @procession.step(direction) {
+  if @attempt.step(direction) {
     after_move()
   } else {
     @notice = if @procession.is_open(direction) { :refused(direction) } else { :closed(direction) }
@@ -57,14 +61,18 @@ pub fn step(direction: Direction) {
 }
 
 pub fn undo() {
-  if @is_at_start { return }
-  @procession.undo()
+  if not @can_undo { return }
+  was_dropped = @attempt.dropped is not none
+  @attempt.undo()
   after_move()
+
+  // A route that has come back is shown as it was left, with no parade if it's finished.
+  if was_dropped { motion.jump_to(@procession) }
 }
 
 pub fn start_over() {
   if @is_at_start { return }
-  @procession = @plate.puzzle.opening
+  @attempt.start_over()
   after_move()
 }
 

@@ -3,6 +3,7 @@ import test_tabs { css, open_tab }
 import ./art/projection { center }
 import ./plates { plates }
 import ./playing { beat, drawn_at, lead, spot, status }
+import ./rules/procession { Procession }
 
 with test_tabs
 
@@ -126,35 +127,47 @@ test "each plate has one route, whichever tab it's played in" {
   var dice = random.new(each(1, 2, 3))
   tabs = [open_tab("/"), open_tab("/")]
   var model = plates[..2].map(plate => plate.puzzle.opening), showing = [0, 0], last_turned_to = 0
+  var dropped: List<Procession?> = [none, none]
   for _ in 0..40 {
     which = dice.below(2)
     (tab, index) = (tabs[which], showing[which])
     match Deed.all[dice.below(Deed.all.size)] {
       :lead_on => for direction in [Direction.east, :east, :north] {
         lead(tab, direction.name[..1])
-        _ = model[index].step(direction)
+        if not model[index].step(direction) { continue }
+        for i in 0..2 {
+          if showing[i] == index { dropped[i] = none }
+        }
       }
       :undo => {
         tab.press("z")
-        model[index].undo()
+        if dropped[which].take() is some(route) {
+          model[index] = route
+        } else {
+          model[index].undo()
+        }
       }
       :start_over => {
         tab.press("r")
+        if model[index].beat() > 1 { dropped[which] = model[index] }
         model[index] = plates[index].puzzle.opening
       }
       :turn_plate => {
         tab.click(if index == 0 { "Next plate" } else { "Previous plate" })
         last_turned_to = 1 - index
         showing[which] = last_turned_to
+        dropped[which] = none
       }
       :reload => {
         tab.reload()
         showing[which] = last_turned_to
+        dropped[which] = none
       }
     }
 
     for i, watched in tabs {
       expect beat(watched) == model[showing[i]].beat()
+      expect status(watched).contains("bring back") == (dropped[i] is not none)
       expect watched.attribute(css(".trail"), "points")
         == model[showing[i]].trail.map(square => center(square).text()).join(" ")
     }

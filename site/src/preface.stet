@@ -21,7 +21,7 @@ pub view Preface(on.close) {
     <p>
       "The file can’t wait or turn back, so the way to change the timing is to go around something. "
       "The count, in the margin, says how long a road to a low wire has to be for everyone to pass. "
-      "A step that anyone wouldn’t clear is simply not taken, and any step can be undone."
+      "A step that anyone wouldn’t clear is simply not taken, and any step can be undone. So can starting over."
     </p>
     <shortcuts.Sheet class="keys" commands={keys.commands}/>
     <p class="thanks">

@@ -1,4 +1,5 @@
 import ./cast
+import ./rules/attempt { Attempt }
 import ./rules/dancers { Beat, Pose }
 import ./rules/forecast
 import ./rules/grid { Direction, Square }
@@ -25,8 +26,15 @@ table doing(pose: Pose) -> Str {
 }
 
 // The sentence under the picture.
-pub fn commentary(procession: Procession, notice: Notice?, earliest_finish: Beat) -> Text {
+pub fn commentary(attempt: Attempt, notice: Notice?, earliest_finish: Beat) -> Text {
+  procession = attempt.procession
   if procession.has_arrived() { return arrival(procession.beat(), earliest_finish) }
+  dropped = attempt.dropped else return remark(procession, notice)
+  lead_in = if notice is none { "Back at the start." } else { remark(procession, notice) }
+  "{lead_in} Undo will bring back your whole route, to beat {dropped.beat()}."
+}
+
+fn remark(procession: Procession, notice: Notice?) -> Text {
   match notice {
     some(:refused(direction)) => refusal(procession, direction)
     some(:closed(direction)) => closed_way(procession, direction)

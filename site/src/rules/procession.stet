@@ -133,7 +133,7 @@ pub fn Procession.too_tall(self, direction: Direction) -> List<Stance> {
 }
 
 // A step is allowed exactly when it's offered and every dancer would clear the wires.
-spec fn can_step(procession: Procession, direction: Direction) -> Bool {
+pub spec fn can_step(procession: Procession, direction: Direction) -> Bool {
   procession.is_open(direction) and every place in 0..procession.level.troupe.size {
     is_under_every_wire(procession.level, procession.next_stance(direction, place))
   }
@@ -162,6 +162,13 @@ pub fn Procession.undo(edit self) {
   claim identical(@level, old @level) and @trail == (old @trail)[..@trail.size]
 
   if @beat() > 1 { @trail.truncate(@trail.size - 1) }
+}
+
+// Takes back every step.
+pub fn Procession.rewind(edit self) {
+  claim @beat() == 1 and identical(@level, old @level)
+
+  @trail.truncate(@level.troupe.size)
 }
 
 // Whether `after` has come from `before` by the first few steps of a route, and no others.
