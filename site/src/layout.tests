@@ -61,3 +61,21 @@ test "in any window, Undo and Start over stay put throughout a game" {
     tab.press("r")
   }
 }
+
+// A line of 11-pixel type is this high.
+const legible = 12.0
+
+test "on a phone, the heights on the largest plate can be read" {
+  tab = open_tab("/")
+  tab.resize(390, 800)
+  turn_to(tab, "Last Lap")
+  expect tab.texts(css(".crossing text")) == ["3.8 m", "4.3 m", "3.6 m"]
+  for label in tab.bounding_boxes(css(".crossing text")) { expect label.height >= legible }
+}
+
+test "on a small phone that's on its side, the street and its controls are all in sight" {
+  tab = open_tab("/")
+  tab.resize(600, 360)
+  turn_to(tab, "Last Lap")
+  for part in [".street", ".beat", ".compass", ".actions"] { expect bottom(tab, part) <= 360.0 }
+}
