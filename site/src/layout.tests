@@ -18,8 +18,8 @@ test "in half of a laptop's screen, the whole street is in sight" {
 
 // Phones both ways up, tablets, part of a screen and whole screens.
 const windows: List<(Int, Int)> = [
-  (375, 700), (844, 390), (620, 700), (768, 1024), (900, 600), (1024, 600), (1366, 768),
-  (1920, 1080),
+  (375, 700), (390, 800), (568, 320), (600, 360), (844, 390), (620, 700), (768, 1024), (900, 600),
+  (1024, 600), (1200, 450), (1366, 768), (1920, 1080),
 ]
 
 test "in any window, the street and its controls can be seen together" {
@@ -29,10 +29,12 @@ test "in any window, the street and its controls can be seen together" {
     turn_to(tab, plate.title)
     for (width, height) in windows {
       tab.resize(width, height)
+      top = tab.bounding_box(css(".plate")).y
+      for part in [".street", ".controls", ".compass", ".actions"] {
+        expect bottom(tab, part) - top <= F64(height)
+      }
 
-      // Only in a very low window does the heading have to be scrolled away.
-      top = if height < 600 { ".street" } else { ".plate" }
-      expect bottom(tab, ".controls") - tab.bounding_box(css(top)).y <= F64(height)
+      expect not tab.overflows_horizontally(css("html"))
       expect tab.bounding_box(css(".street")).height >= 160.0
     }
   }
@@ -78,4 +80,19 @@ test "on a small phone that's on its side, the street and its controls are all i
   tab.resize(600, 360)
   turn_to(tab, "Last Lap")
   for part in [".street", ".beat", ".compass", ".actions"] { expect bottom(tab, part) <= 360.0 }
+}
+
+test "in any window, every height can be read, and none runs into another" {
+  set_time_limit(240s)
+  tab = open_tab("/")
+  for plate in plates {
+    turn_to(tab, plate.title)
+    for (width, height) in windows {
+      tab.resize(width, height)
+      labels = tab.bounding_boxes(css(".crossing text"))
+      for i, label in labels {
+        expect label.height >= legible and not labels[..i].any(other => other.overlaps(label))
+      }
+    }
+  }
 }
