@@ -57,7 +57,26 @@ aside {
   aside { padding: .6rem 0 0; border-top: 1px solid var(--rule); border-left: 0 }
 }
 
-/* The controls are stacked here, and in a low window they'd leave no room for the street. */
+/* The controls are stacked here, and have to leave room for the street. */
 @media (max-width: 40rem) {
   .scene { height: auto; max-height: max(34rem, 100dvh - 5.4rem) }
+}
+
+/* In a low window, the heading is brief and the controls stand beside the street. */
+@media (max-height: 37rem) and (orientation: landscape) {
+  .plate { padding-block: .5rem; outline-offset: -.25rem }
+  header { flex-flow: row nowrap; gap: 0; padding-bottom: 0 }
+  h1 { font-size: .8rem; letter-spacing: .06em }
+  nav { flex: none; margin-left: auto }
+
+  .scene {
+    grid-template: "heading controls" auto "street controls" minmax(0, 1fr) / minmax(0, 1fr) max(12.5rem, 28%);
+    column-gap: .4rem;
+    height: calc(100dvh - 3.4rem);
+    max-height: none;
+    padding-top: .3rem;
+  }
+
+  h2 { font-size: 1.05rem; line-height: 1.2 }
+  hgroup p { font-size: .78rem; line-height: 1.15 }
 }

@@ -146,7 +146,8 @@ test "the count shows how far off a low wire has to be" {
     == "69,0 92,8 115,0 138,0 161,0 184,8 207,0 230,0 253,0 276,8 299,0 322,0"
   lead(tab, "eee")
   expect tab.count(css(".column.needs-bow")) == 0
-  expect tab.texts(css(".key .needs-bow")) == ["Needs a bow. No road from here reaches one in time."]
+  expect tab.texts(css(".key .needs-bow"))
+    == ["Needs a bow. No road from here reaches one in time."]
 }
 
 test "a hint marks the next step, or says how far to undo" {

@@ -38,3 +38,13 @@ p { margin: 0; text-align: center; text-wrap: balance }
   .compass { margin-right: 1.5rem }
   .compass button { width: 3rem; height: 3rem }
 }
+
+@media (max-height: 37rem) and (orientation: landscape) {
+  .controls { grid-area: controls; grid-template: "beat compass" "actions actions" "status status" minmax(0, 1fr) / 1fr auto; gap: .3rem }
+  .beat b { font-size: 2rem }
+  .compass { margin-right: 0 }
+  .compass button { width: 2.5rem; height: 2.5rem }
+  .actions { flex-wrap: wrap; gap: .25rem; padding-left: 0 }
+  .actions button { gap: .2rem; padding-inline: .4rem; font-size: .85rem }
+  [role="status"] { align-self: stretch; overflow-y: auto; font-size: .85rem; line-height: 1.15; text-wrap: wrap }
+}

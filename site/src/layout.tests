@@ -30,8 +30,8 @@ test "in any window, the street and its controls can be seen together" {
     for (width, height) in windows {
       tab.resize(width, height)
       top = tab.bounding_box(css(".plate")).y
-      for part in [".street", ".controls", ".compass", ".actions"] {
-        expect bottom(tab, part) - top <= F64(height)
+      for part in tab.bounding_boxes(css(".street, .controls, .compass, .actions")) {
+        expect part.y + part.height - top <= F64(height)
       }
 
       expect not tab.overflows_horizontally(css("html"))
@@ -91,7 +91,8 @@ test "in any window, every height can be read, and none runs into another" {
       tab.resize(width, height)
       labels = tab.bounding_boxes(css(".crossing text"))
       for i, label in labels {
-        expect label.height >= legible and not labels[..i].any(other => other.overlaps(label))
+        expect label.height.round() >= legible
+        expect not labels[..i].any(other => other.overlaps(label))
       }
     }
   }

@@ -4,7 +4,7 @@ import ./art/horizon { Horizon }
 import ./art/petals { Petals }
 import ./art/projection { center }
 import ./art/scenery { Scenery }
-import ./art/wiring { Crossings, Poles, Wires }
+import ./art/wiring { Crossings, Heights, Poles, Wires }
 import ./game
 import ./motion
 import ./refusal { WouldNotClear }
@@ -27,6 +27,7 @@ pub view Street() {
     if game.procession.has_arrived() { <Petals trail={game.procession.trail}/> }
     <Scenery level={@level}/>
     <Poles level={@level}/>
+    <Heights level={@level}/>
     <g
       class="troupe"
       class.waiting={not game.too_tall.is_empty()}

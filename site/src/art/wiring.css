@@ -9,4 +9,7 @@
 
 .tint { fill: var(--depth-tint); stroke: var(--depth-ink); stroke-width: .6 }
 .sign { fill: none; stroke: var(--depth-ink); stroke-width: 1.8; stroke-linecap: round; stroke-linejoin: round }
-text { fill: var(--depth-ink); font-size: 13px; font-style: italic; text-anchor: middle }
+
+.crossing { font-size: var(--lettering) }
+.crossing rect { fill: var(--depth-tint) }
+text { fill: color-mix(in srgb, var(--depth-ink), var(--ink)); font-style: italic; text-anchor: middle; word-spacing: -.12em }

@@ -31,12 +31,28 @@ pub view Crossings(level: Level) {
     <path class="wire-shadow" d="M{center(wire.from).text()}L{center(wire.to()).text()}"/>
   }
   for i, crossing in crossings(level) key i {
-    <g class="crossing needs-{crossing.pose.name}">
+    <g class="needs-{crossing.pose.name}">
       <Patch class="tint" square={crossing.square}/>
-      <g transform="translate({center(crossing.square).text()})">
-        <path class="sign" transform="translate(2 -6)" d={sign(crossing.pose)}/>
-        <text x="-4" y="17">{words.meters(crossing.height)}</text>
-      </g>
+      <path
+        class="sign"
+        transform="translate({center(crossing.square).text()}) translate(3 -10)"
+        d={sign(crossing.pose)}
+      />
+    </g>
+  }
+}
+
+// A height has a fixed width, so that it stays on its square in any typeface.
+pub view Heights(level: Level) {
+  for i, crossing in crossings(level) key i {
+    <g
+      class="crossing needs-{crossing.pose.name}"
+      transform="translate({center(crossing.square).text()}) translate(-4 19)"
+    >
+      <rect x="-0.97em" y="-0.75em" width="1.94em" height="0.87em" rx="0.2em"/>
+      <text textLength="1.82em" lengthAdjust="spacingAndGlyphs">
+        {words.meters(crossing.height)}
+      </text>
     </g>
   }
 }

@@ -17,7 +17,9 @@ pub fn Attempt.new(take procession: Procession) -> Attempt {
 pub fn Attempt.step(edit self, direction: Direction) -> Bool {
   claim result == can_step(old @procession, direction)
   claim if result { @dropped is none } else { identical(self, old self) }
-  claim if result { @procession.trail == old @procession.trail + [old @procession.square_of(0).toward(direction)] }
+  claim if result {
+    @procession.trail == old @procession.trail + [old @procession.square_of(0).toward(direction)]
+  }
 
   if not @procession.step(direction) { return false }
   @dropped = none

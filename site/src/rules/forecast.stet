@@ -27,9 +27,7 @@ fn is_in_time(procession: Procession, needed: Pose, steps: Int) -> Bool {
 // The distances at which the whole file would pass under a wire that needs this pose, whether or
 // not there's a road of that length.
 pub fn openings(procession: Procession, needed: Pose) -> List<Int> {
-  List
-    .filled_by(common_period, i => i + 1)
-    .filter(steps => is_in_time(procession, needed, steps))
+  List.filled_by(common_period, i => i + 1).filter(steps => is_in_time(procession, needed, steps))
 }
 
 // The first two distances at which a road brings the file, in time, to a wire that needs this pose.
