@@ -91,3 +91,20 @@ test "when three in a row are blamed, no sketch is painted over another's name" 
   expect tab.texts(css(".sketch")) == ["Marisol", "Anselm", "Imani"]
   expect tab.texts(css(".sketch .beside")) == ["Anselm", "Imani"]
 }
+
+test "Odile and the height that stops her can be seen along with her sketch" {
+  tab = refused("Beside the Pole", "eeeeen", "n")
+  (sketch, odile) = (tab.bounding_box(css(".halo")), tab.bounding_box(css(".dancer.odile")))
+  height = tab.bounding_box(css(".crossing text", text: "3.4 m"))
+  expect not sketch.overlaps(odile) and not sketch.overlaps(height) and not odile.overlaps(height)
+  expect tab.count(css(".next circle")) == 0
+}
+
+fn faces_west(tab: BrowserTab, name: Str) -> Bool {
+  tab.count(css(`.sketch [transform="scale(-1 1)"] > .wears-` + name)) == 1
+}
+
+test "a dancer who would be going west is sketched that way" {
+  tab = refused("Three Lines Low", "neennneeessw", "w")
+  expect pose_of(tab, ".sketch") == Pose.bow and faces_west(tab, "imani")
+}
