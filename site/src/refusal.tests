@@ -1,6 +1,11 @@
-import test_tabs { BrowserTab, css, open_tab, wait }
+import json
+import test_tabs { BoundingBox, BrowserTab, css, open_tab, wait }
+import ./plates { plates }
 import ./playing { beat, lead, pose_of, spot, status, turn_to }
-import ./rules/dancers { Pose }
+import ./rules/dancers { Dancer, Pose }
+import ./rules/grid { Direction, Square }
+import ./rules/procession { Procession }
+import ./rules/solver { Situation, situation }
 
 with test_tabs
 
@@ -107,4 +112,74 @@ fn faces_west(tab: BrowserTab, name: Str) -> Bool {
 test "a dancer who would be going west is sketched that way" {
   tab = refused("Three Lines Low", "neennneeessw", "w")
   expect pose_of(tab, ".sketch") == Pose.bow and faces_west(tab, "imani")
+}
+
+// One refused step for each place that a file can stand, way that it can try and group to blame.
+fn every_refusal(opening: Procession) -> List<(Procession, Direction)> {
+  var found = Map<(List<Square>, Direction, List<Dancer>), (Procession, Direction)>()
+  var waiting: List<Procession> = [opening], seen = Set<Situation>()
+  while waiting.pop() is some(procession) {
+    for direction in Direction.all {
+      var next = procession
+      if next.step(direction) {
+        if seen.add(situation(next)) { waiting.insert(0, next) }
+      } else if procession.is_open(direction) {
+        blamed = procession.too_tall(direction).map(stance => stance.dancer)
+        _ = found.get_or_insert(
+          (situation(procession).0, direction, blamed),
+          (procession, direction),
+        )
+      }
+    }
+  }
+
+  found.values()
+}
+
+// A line of type has some empty room above and below its digits.
+fn digits(line: BoundingBox) -> BoundingBox {
+  BoundingBox { ..line, y: line.y + line.height * 0.3, height: line.height * 0.5 }
+}
+
+fn expect_nothing_hidden(tab: BrowserTab) {
+  street = tab.bounding_box(css(".street"))
+  sketches = tab.bounding_boxes(css(".halo"))
+  heights = tab.bounding_boxes(css(".crossing text")).map(digits)
+  file = tab.bounding_boxes(css(".dancer .figure, .next circle"))
+  ground = tab.bounding_boxes(css(".paving, .pole, .arch"))
+  for i, sketch in sketches {
+    expect not (sketches[..i] + heights + file + ground).any(other => other.overlaps(sketch))
+    expect street.x <= sketch.x and sketch.x + sketch.width <= street.x + street.width
+    expect street.y <= sketch.y
+  }
+
+  for i, height in heights {
+    expect not (heights[..i] + file).any(other => other.overlaps(height))
+  }
+}
+
+// A phone's lettering takes the most room.
+test "no refusal on any plate hides a dancer, a height or the road, or faces the wrong way" {
+  set_time_limit(480s)
+  plate = plates[each(0..plates.size)]
+  tab = open_tab("/")
+  tab.resize(390, 800)
+  turn_to(tab, plate.title)
+  for (procession, direction) in every_refusal(plate.puzzle.opening) {
+    route = json.encode(procession.route().map(way => Text(way.name)))
+    tab.store(:local, "low-wires", `{"routes":{"` + plate.numeral + `":` + route + "}}")
+    lead(tab, direction.name[..1])
+    blamed = procession.too_tall(direction)
+    expect tab.texts(css(".sketch")).sorted()
+      == blamed.map(it => Text(cast.name(it.dancer))).sorted()
+    expect_nothing_hidden(tab)
+
+    // Each dancer takes the leader's steps, a beat after the one in front.
+    ways = procession.route() + [direction]
+    for place, dancer in procession.level.troupe {
+      if not blamed.any(stance => stance.dancer == dancer) { continue }
+      across = ways[..max(ways.size - place, 0)].last_where(way => way is :east | :west)
+      expect faces_west(tab, dancer.name) == (across == Direction.west)
+    }
+  }
 }
