@@ -12,7 +12,7 @@ Step with the arrow keys, the compass or the arrows on the road. Z undoes, R sta
 
 - The file moves one square a beat, along the streets. It can't wait, or turn straight back. Those aren't steps, so they aren't offered.
 - Each dancer repeats a cycle of poses: tall (4.0 m), bow (3.2 m) or sweep (2.4 m). Every plate opens on beat 1.
-- A step is allowed exactly when every dancer would be lower than every wire over their new square. Heights count on the beat, at the middle of a square. A refused step sketches and names whoever wouldn't clear.
+- A step is allowed exactly when every dancer would be lower than every wire over their new square. Heights count on the beat, at the middle of a square. A refused step sketches and names whoever wouldn't clear, above the street and facing the way that they'd go. A height that the file would hide is moved aside meanwhile.
 - Undo restores the beat along with the positions.
 - After Start over, Undo brings back the whole route with its beat, and the commentary says that it will. Further undos go a step at a time. The offer outlasts a hint, a step that isn't taken and a second Start over. It ends when a step is taken on that plate in any tab, or this tab turns to another plate or reloads.
 - The count names a distance only if exactly that many allowed steps can put the leader on a square with that mark, with every dancer in time to pass under it. It names the first two, however far off, or the only one, or says that no road reaches one in time. Its chart shows the timing alone, whatever the roads. Once the leader has arrived, it gives no advice on reaching wires.
@@ -49,7 +49,7 @@ The solver's search isn't proved. Each time a puzzle is made, its answer is chec
 - Hints, reading the maps, which squares a wire runs over, and its exact heights between its poles and its middle.
 - That nobody still has a low wire ahead when the leader arrives, and that there's none beyond the arch.
 - That the picture agrees with the rules. Each costume is traced from the page in each of its poses, and is less than 1 cm above the stated height, or 20 cm below it. On every plate, a dancer's outline is under a wire just when they clear it. Between beats, it stays under the wires on every step that they allow, at 22 or more moments a step. That leaves out the width of the lines, and a wire that passes in front of a dancer or behind them.
-- Refusals: the words, sketches and margin, for a leader, a follower, a bow under a slack wire, and two or three dancers at once.
+- Refusals: the words, sketches and margin, for a leader, a follower, a bow under a slack wire, and two or three dancers at once. For every place on the twelve plates where a step can be refused, that the sketches face the right way and cover no dancer, height or road, and that no dancer or arrow covers a height.
 - The parade. On Plates I, III, VII and XII, which have all six dancers, each one's place and pose are followed frame by frame, through the arch and off the street. Three of those routes aren't the solver's. On every plate, each dancer is in the arch in turn.
 - That the street and its controls fit together, the heights on the road are large enough to read, and Undo and Start over stay put, in windows of twelve shapes.
 - The letter keys, as Chromium reports them from a dozen or so layouts.

@@ -102,11 +102,10 @@ test "a refused step says who wouldn't clear, and nobody moves" {
   expect beat(tab) == 7 and drawn_at(tab, "odile") == spot(7, 3)
 }
 
-test "a refused step is sketched where it would have been, until the next move" {
+test "a refused step is sketched until the next move" {
   tab = open_tab("/")
   lead(tab, "eeeeenn")
   expect tab.texts(css(".sketch")) == ["Odile"]
-  expect tab.attribute(css(".sketch"), "transform") == spot(7, 2)
   expect tab.attribute(css(".sketch .limit"), "d") == "M-40 -83.75h80"
   expect tab.texts(css(".too-tall h3")) == ["1. Odile, as the Scarlet Ibis"]
   tab.click("Undo")

@@ -19,12 +19,9 @@ pub live can_undo = not @is_at_start or @attempt.dropped is not none
 pub live danced_beat = motion.parade_beat else @procession.beat()
 pub live shown_beat = min(@danced_beat, @procession.beat())
 
-// The dancers who wouldn't have cleared the wires, while a refused step is being shown.
-pub live too_tall = if @notice is some(:refused(direction)) {
-  @procession.too_tall(direction)
-} else {
-  []
-}
+// While a refused step is being shown, these are its way and the dancers who wouldn't have cleared.
+pub live refused_way = if @notice is some(:refused(direction)) { some(direction) } else { none }
+pub live too_tall = if @refused_way is some(way) { @procession.too_tall(way) } else { [] }
 
 task begin {
   open(plates.find_where(other => other.numeral == notebook.bookmark()) else 0)

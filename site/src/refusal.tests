@@ -1,7 +1,7 @@
 import json
 import test_tabs { BoundingBox, BrowserTab, css, open_tab, wait }
 import ./plates { plates }
-import ./playing { beat, lead, pose_of, spot, status, turn_to }
+import ./playing { beat, lead, pose_of, status, turn_to }
 import ./rules/dancers { Dancer, Pose }
 import ./rules/grid { Direction, Square }
 import ./rules/procession { Procession }
@@ -30,12 +30,11 @@ fn resting_file(tab: BrowserTab) -> List<(Text?, Pose?)> {
   })
 }
 
-// The name and pose that are sketched on a square, and the height of the line across them.
-fn sketch_at(tab: BrowserTab, column: Int, row: Int) -> (Text, Pose?, Text?) {
-  sketch = `.sketch[transform="` + spot(column, row) + `"]`
-  name = tab.texts(css(sketch)).join(" and ")
-  expect tab.count(css("{sketch} .wears-{name.lower_ascii()}")) == 1
-  (name, pose_of(tab, sketch), tab.attribute(css("{sketch} .limit"), "d"))
+// The pose in which a dancer is sketched, and the height of the line across them.
+fn sketch_of(tab: BrowserTab, name: Str) -> (Pose?, Text?) {
+  sketch = ".sketch:has(.wears-{name.lower_ascii()})"
+  expect tab.texts(css(sketch)) == [name]
+  (pose_of(tab, sketch), tab.attribute(css("{sketch} .limit"), "d"))
 }
 
 fn line_at(centimeters: F64) -> Text { "M-40 {-centimeters / 4.0}h80" }
@@ -50,7 +49,7 @@ fn expect_blamed(tab: BrowserTab, names: List<Text>) {
 test "the last of four is blamed alone, far behind the leader" {
   tab = refused("Last Lap", "neesswwnneesswwnneesswwnneeseen", "n")
   expect_blamed(tab, ["Marisol"])
-  expect sketch_at(tab, 4, 6) == ("Marisol", Pose.tall, line_at(360))
+  expect sketch_of(tab, "Marisol") == (Pose.tall, line_at(360))
   expect status(tab)
     == "Marisol would be standing tall at 4.0 m, where the wire hangs at 3.6 m. "
       + "Undo, and come to it on another beat."
@@ -59,7 +58,7 @@ test "the last of four is blamed alone, far behind the leader" {
 test "a bow is too tall for a slack wire, and is sketched as a bow" {
   tab = refused("The Four Bridges", "neennnwwsssee", "e")
   expect_blamed(tab, ["Odile"])
-  expect sketch_at(tab, 3, 4) == ("Odile", Pose.bow, line_at(286))
+  expect sketch_of(tab, "Odile") == (Pose.bow, line_at(286))
   expect status(tab)
     == "Odile would be bowing at 3.2 m, where the wire hangs at 2.9 m. Try another way."
   expect tab.texts(css(".crossing.needs-sweep")) == ["2.9 m"]
@@ -70,8 +69,8 @@ test "a bow is too tall for a slack wire, and is sketched as a bow" {
 test "two dancers are blamed at once, each for their own wire, but not the one between them" {
   tab = refused("Three Lines Low", "neennneeneswws", "s")
   expect_blamed(tab, ["Imani", "Marisol"])
-  expect sketch_at(tab, 3, 4) == ("Imani", Pose.bow, line_at(286))
-  expect sketch_at(tab, 3, 2) == ("Marisol", Pose.tall, line_at(332))
+  expect sketch_of(tab, "Imani") == (Pose.bow, line_at(286))
+  expect sketch_of(tab, "Marisol") == (Pose.tall, line_at(332))
   expect status(tab)
     == "Imani would be bowing at 3.2 m, where the wire hangs at 2.9 m. "
       + "Marisol would be standing tall at 4.0 m, where the wire hangs at 3.3 m. "
@@ -90,11 +89,19 @@ test "a second refusal replaces the first" {
   expect beat(tab) == 11
 }
 
-test "when three in a row are blamed, no sketch is painted over another's name" {
+test "when three in a row are blamed, each is named, with a line to where they stand" {
   tab = refused("Three Lines Low", "nnnnneeses", "s")
-  expect tab.count(css(".halo")) == 3 and tab.count(css(".sketch .halo, .sketch ~ .halo")) == 0
-  expect tab.texts(css(".sketch")) == ["Marisol", "Anselm", "Imani"]
-  expect tab.texts(css(".sketch .beside")) == ["Anselm", "Imani"]
+  expect tab.texts(css(".sketch")) == ["Marisol", "Imani", "Anselm"]
+
+  // The lines end three quarters of the way up a tall dancer, and two who are sweeping.
+  for (name, chest) in [
+    ("marisol", "90.0 33.0"), ("imani", "135.0 117.0"), ("anselm", "154.0 63.0"),
+  ] {
+    tie = tab.attribute(css(".tie:has(+ .sketch .wears-{name})"), "d") else ""
+    (from, to) = tie[1..].cut('L')
+    expect to == chest
+    expect tab.attribute(css(".sketch:has(.wears-{name})"), "transform") == "translate({from})"
+  }
 }
 
 test "Odile and the height that stops her can be seen along with her sketch" {

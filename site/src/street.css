@@ -6,7 +6,6 @@
 @media (max-width: 43rem), (max-height: 27rem) { .street { --lettering: 32px } }
 
 .troupe { transition: opacity .3s }
-.waiting { opacity: .45 }
 .offstage { opacity: 0; transition-delay: .35s }
 .shadow { fill: #5b4a3a26 }
 .trail { fill: none; stroke: var(--madder); stroke-width: 3; stroke-dasharray: .1 9; stroke-linecap: round; opacity: .4 }

@@ -2,14 +2,34 @@ import ./art/figure { Figure }
 import ./art/ground { Ground, Patch }
 import ./art/horizon { Horizon }
 import ./art/petals { Petals }
-import ./art/projection { center }
+import ./art/projection { Point, center }
+import ./art/room { Area }
 import ./art/scenery { Scenery }
 import ./art/wiring { Crossings, Heights, Poles, Wires }
 import ./game
 import ./motion
-import ./refusal { WouldNotClear }
+import ./refusal { WouldNotClear, area_of }
 import ./rules/grid { Direction }
+import ./rules/procession { Procession }
 import ./words
+
+const arrow_area = Area { left: -8.5, top: -8.5, right: 8.5, bottom: 8.5 }
+
+// A way that has just been refused has no arrow.
+live arrows = Direction.all.filter(way => game.procession.is_open(way) and game.refused_way != way)
+
+// During a refusal, the heights move out from under the dancers and the arrows.
+live in_the_way = if game.refused_way is none {
+  []
+} else {
+  game.procession.stances().map(area_of)
+    + @arrows.map(way => arrow_area.at(arrow_spot(game.procession, way)))
+}
+
+fn arrow_spot(procession: Procession, direction: Direction) -> Point {
+  leader = procession.square_of(0)
+  center(leader.toward(direction)).mixed(center(leader), 0.38)
+}
 
 pub view Street() {
   live level = game.plate.puzzle.opening.level
@@ -27,16 +47,12 @@ pub view Street() {
     if game.procession.has_arrived() { <Petals trail={game.procession.trail}/> }
     <Scenery level={@level}/>
     <Poles level={@level}/>
-    <Heights level={@level}/>
-    <g
-      class="troupe"
-      class.waiting={not game.too_tall.is_empty()}
-      class.offstage={motion.is_offstage}
-    >
-      <Dancers/>
-    </g>
+    if game.refused_way is some(way) {
+      <WouldNotClear procession={game.procession} direction={way}/>
+    }
+    <Heights level={@level} in_the_way={@in_the_way}/>
+    <g class="troupe" class.offstage={motion.is_offstage}><Dancers/></g>
     <Wires level={@level}/>
-    <WouldNotClear level={@level} stances={game.too_tall}/>
     <NextSteps/>
   </svg>
 }
@@ -67,7 +83,7 @@ view Dancers() {
 view NextSteps() {
   for direction in Direction.all if game.procession.is_open(direction) {
     square = game.procession.square_of(0).toward(direction)
-    edge = center(square).mixed(center(game.procession.square_of(0)), 0.38)
+    edge = arrow_spot(game.procession, direction)
     <g
       class="next {direction.name}"
       class.hinted={game.notice is some(:hint(:go(way, _))) and way == direction}
@@ -75,10 +91,12 @@ view NextSteps() {
       on.click={game.step(direction)}
     >
       <Patch class="target" square={square} size={0.94}/>
-      <g transform="translate({edge.text()}) rotate({Int(direction) * 90})">
-        <circle r="8.5"/>
-        <path d="M0 4v-8M-3.5 -.5l3.5 -3.5l3.5 3.5"/>
-      </g>
+      if @arrows.has(direction) {
+        <g transform="translate({edge.text()}) rotate({Int(direction) * 90})">
+          <circle r="8.5"/>
+          <path d="M0 4v-8M-3.5 -.5l3.5 -3.5l3.5 3.5"/>
+        </g>
+      }
     </g>
   }
 }

@@ -3,7 +3,7 @@ import ../plates { plates }
 import ../playing { drawn_at, lead, spot, turn_to }
 import ../rules/dancers { Dancer }
 import ./figure { studies_of }
-import ./projection { Point, mix, point }
+import ./projection { mix }
 import ./tracing { along_path, outline, reach }
 
 // How far a point is below a drawn wire.
