@@ -33,6 +33,7 @@ These hold for any street and troupe. They say nothing about a call that panics,
 - A step takes one beat, and a step followed by an undo leaves the procession exactly as it was.
 - Start over followed by Undo leaves the route, the positions and the beat exactly as they were. A second Start over, or a step that isn't taken, changes nothing, and a step that's taken ends the offer. What hints, other tabs, turning the plate and reloading do to it is only tested.
 - Following a procession's route from the start gives the same procession again. Any other route is followed up to its first step that isn't allowed, and no further. Keeping a route in the browser is only tested.
+- Every distance that the count's search gives can be danced: that many allowed steps put the leader on a square with that mark, and each dancer will be low enough on reaching it. It gives at most two, in order, and leaves one out only for two nearer ones. Putting them into words is only tested.
 - All six dancers keep their cycles on every beat: Odile bows on every third, Kwesi on every fourth, and so on.
 - A wire is at full height at its poles, and never rises toward its middle. Over a middle square, it's lower by its whole sag.
 - A square's height is its lowest wire's, and the pose that it calls for is the tallest that passes.
@@ -45,7 +46,7 @@ The solver's search isn't proved. Each time a puzzle is made, its answer is chec
 ## What's only tested
 
 - That the solver's route is the quickest. It's compared with trying every route on a small street, and with a separate solver's answers for the twelve plates.
-- The count. Its distances are compared with trying every road for 200 steps, from random places on the twelve plates. Its longest searches are timed in Chromium.
+- The count's chart and words, and that its search ends. Its distances are also compared with trying every road, from random places on the twelve plates, and its longest searches are timed in Chromium.
 - Hints, reading the maps, which squares a wire runs over, and its exact heights between its poles and its middle.
 - That nobody still has a low wire ahead when the leader arrives, and that there's none beyond the arch.
 - That the picture agrees with the rules. Each costume is traced from the page in each of its poses, and is less than 1 cm above the stated height, or 20 cm below it. On every plate, a dancer's outline is under a wire just when they clear it. Between beats, it stays under the wires on every step that they allow, at 22 or more moments a step. That leaves out the width of the lines, and a wire that passes in front of a dancer or behind them.

@@ -2,6 +2,7 @@ import test_tabs { BrowserTab, css, open_tab }
 import ./plates { plates }
 import ./playing { lead, turn_to }
 import ./rules/grid { Direction, Square }
+import ./rules/roads
 
 const no_road = "No road from here reaches one in time."
 
@@ -96,7 +97,7 @@ test "wherever a player has wandered, the count agrees with trying every road" (
   }
 
   for needed in [Pose.bow, :sweep] {
-    expect forecast.distances(procession, needed) == distances_by_every_road(procession, needed)
+    expect roads.distances(procession, needed) == distances_by_every_road(procession, needed)
   }
 }
 
@@ -105,7 +106,7 @@ test "on every beat of every solution, the count agrees with trying every road" 
   var procession = plates[each(0..plates.size)].puzzle.solution
   for _ in 0..procession.beat() {
     for needed in [Pose.bow, :sweep] {
-      expect forecast.distances(procession, needed) == distances_by_every_road(procession, needed)
+      expect roads.distances(procession, needed) == distances_by_every_road(procession, needed)
     }
 
     procession.undo()

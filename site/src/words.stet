@@ -4,6 +4,7 @@ import ./rules/dancers { Beat, Pose }
 import ./rules/forecast
 import ./rules/grid { Direction, Square }
 import ./rules/procession { Procession, Stance }
+import ./rules/roads
 import ./rules/solver { Hint }
 
 // The answer to something that the player tried, which lasts until the next move.
@@ -100,7 +101,7 @@ pub fn crossing_advice(procession: Procession, needed: Pose) -> Text {
   }
 
   if procession.has_arrived() { return "Needs a {needed.name}." }
-  distances = match forecast.distances(procession, needed) {
+  distances = match roads.distances(procession, needed) {
     [] => return "Needs a {needed.name}. No road from here reaches one in time."
     [only] => steps(only)
     [first, second, ..] => "{first} or {second} steps"

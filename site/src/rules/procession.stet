@@ -254,7 +254,7 @@ proof fn same_steps_same_squares(
 }
 
 // A step that was taken once is allowed whenever the file comes the same way.
-proof fn can_step_again(earlier: Procession, later: Procession, direction: Direction) {
+pub proof fn can_step_again(earlier: Procession, later: Procession, direction: Direction) {
   require identical(earlier.level, later.level) and earlier.trail.size < later.trail.size
   require every i, square in earlier.trail { later.trail[i] == square }
   require later.trail[earlier.trail.size] == earlier.square_of(0).toward(direction)
