@@ -108,8 +108,6 @@ proof fn alike_have_the_same_chance(one: Procession, other: Procession, needed: 
   if not are_alike(one, other) { return }
   prove every place, dancer in one.level.troupe {
     dancer.pose_on(one.beat() + place) == dancer.pose_on(other.beat() + place)
-  } by {
-    dances_repeat(dancer, one.beat() + place, other.beat() + place)
   }
 }
 
@@ -185,12 +183,6 @@ pub proof fn keeps_stepping_on(
   } by {
     has_a_twin_step(front, stepped, file, next)
   }
-
-  prove every state: Situation {
-    every visit in 0..steps {
-      if was_visited(after, state, visit) { was_visited(before, state, visit) }
-    }
-  }
 }
 
 pub proof fn keeps_every_chance(
@@ -242,11 +234,7 @@ pub proof fn every_road_is_covered(
   decreases distance
 
   earlier = one_step_back(later)
-  prove is_steps_on(later, earlier, 1) and is_steps_on(earlier, from, distance - 1)
-  if distance == 1 {
-    prove identical(earlier, from)
-    return
-  }
+  if distance == 1 { return }
 
   every_road_is_covered(from, visits, steps, earlier, distance - 1)
   prove every visit in visits.get(situation(earlier)) else [] {
