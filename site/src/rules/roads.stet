@@ -68,8 +68,9 @@ pub fn distances(from: Procession, needed: Pose) -> List<Int> {
     spec front = files
     spec named = found
     steps += 1
-    stepped = one_step_on(files)
-    files = first_two_visits(stepped, steps, edit visits)
+    next_files = one_step_on(files)
+    spec stepped = next_files
+    files = first_two_visits(next_files, steps, edit visits)
     is_reached = files.any(file => from.level.tallest_pose(file.square_of(0)) == needed)
     if is_reached and is_in_time(from, needed, steps) { found.push(steps) }
 
@@ -112,7 +113,7 @@ fn one_step_on(files: [Procession]) -> List<Procession> {
 
     invariant has_every_step(files[..done], stepped)
 
-    stepped += steps_from(file)
+    stepped.append(steps_from(file))
   }
 
   stepped
@@ -145,24 +146,28 @@ fn steps_from(file: Procession) -> List<Procession> {
 
 // Whatever follows a third visit to a situation has followed sooner from the other two. So those
 // are left out, which is what ends a search that goes round and round.
-fn first_two_visits(files: [Procession], steps: Int, edit visits: Visits) -> List<Procession> {
+fn first_two_visits(
+  take files: List<Procession>,
+  steps: Int,
+  edit visits: Visits,
+) -> List<Procession> {
   proved require steps >= 1 and is_tidy(visits, steps - 1)
   claim is_tidy(visits, steps)
   claim every file in result {
-    any other in files { identical(file, other) }
+    any other in old files { identical(file, other) }
   }
 
-  claim every file in files { is_covered(visits, situation(file), steps) }
+  claim every file in old files { is_covered(visits, situation(file), steps) }
   claim has_added(old visits, visits, result, steps)
 
   var kept = List<Procession>()
-  for done, file in files {
+  for done, file in take files {
     invariant is_tidy(visits, steps)
     invariant every one in kept {
-      any other in files { identical(one, other) }
+      any other in old files { identical(one, other) }
     }
 
-    invariant every other in files[..done] { is_covered(visits, situation(other), steps) }
+    invariant every other in (old files)[..done] { is_covered(visits, situation(other), steps) }
     invariant has_added(old visits, visits, kept, steps)
 
     edit earlier = visits.get_or_insert(situation(file), [])
