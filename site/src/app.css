@@ -65,7 +65,7 @@ aside {
 /* In a low window, the heading is brief and the controls stand beside the street. */
 @media (max-height: 37rem) and (orientation: landscape) {
   .plate { padding-block: .5rem; outline-offset: -.25rem }
-  header { flex-flow: row nowrap; gap: 0; padding-bottom: 0 }
+  header { flex-flow: row nowrap; padding-bottom: 0 }
   h1 { font-size: .8rem; letter-spacing: .06em }
   nav { flex: none; margin-left: auto }
 
