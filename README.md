@@ -60,11 +60,11 @@ The rest of the artwork was checked by eye. Which notes are played is tested, bu
 
 ## The code
 
-In site/src, rules/ has the game and its claims, plates.stet has the levels, and art/ has the drawings. game.stet holds the state, motion.stet animates it, and notebook.stet saves it. The rest are the views and their words.
+In site/src, rules/ has the game and its claims, plates.stet has the levels, and art/ has the drawings. game.stet holds the state, motion.stet animates it, and notebook.stet saves it. The rest are the views and their words. test/ has two scripts that drive the built site in Chromium, for `stet test --scripts`.
 
 The page uses Stet's look, icons, dialog and shortcuts. It leaves out these parts:
 
-- extra/undo, since a procession's trail is already its history, and undoing it is proved.
+- extra/undo, since a procession's trail is already its history, and undoing a step or Start over is proved.
 - extra/data_table, since the count is a diagram, with nothing to sort or select.
 - extra/zoomable, since the whole street has to be seen to plan a route, and it would take the arrow keys.
 - Tabs, since the plates are chosen from pictures, and toasts and tooltips, since the commentary has to stay beside the street until the next move.
