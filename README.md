@@ -20,7 +20,34 @@ Step with the arrow keys, the compass or the arrows on the road. Z undoes, R sta
 - A plate ends when the leader reaches the arch, which gives its number of beats. In the parade, each dancer then dances through in turn and leaves the street, while the page's beat stays at that number. At rest, a finished plate's street is empty.
 - The program has solved every plate before it's offered.
 
-All plates are open from the start. The browser keeps each plate's route and earliest finish. Tabs that show the same plate follow each other's moves. With reduced motion, dancers don't glide, and the parade plays only when it's asked for.
+All plates are open from the start. The browser keeps each plate's route and earliest finish. Tabs that show the same plate follow each other's moves. With reduced motion, dancers don't glide, and the parade plays only when it's asked for. A line never breaks inside a height.
+
+## New streets
+
+The program lays out streets of its own, in three grades, each numbered from 1 to 999. They're played just as plates are, and each keeps its own route and earliest finish.
+
+| Grade | Dancers | Earliest finish |
+|-|-|-|
+| Gentle | two | beat 14 to 22 |
+| Lively | three | beat 23 to 32 |
+| Grand | three or four | beat 33 to 60 |
+
+These must always hold:
+
+- Every number of every grade gives a street that fits the table, is a real puzzle and is fair, and the program has solved it before it's shown.
+- A grade and number always give the same street, on any device and in later versions too. No two have the same roads.
+- Playing one street or plate never changes what's saved for another.
+
+*A real puzzle* finishes at least four beats later than it would with no wires. Every route to its arch passes a square that needs a bow or a sweep, and in Grand does so under two different wires. That goes for every route along the roads, whether or not the file could time it.
+
+*Fair* means that nobody has a low wire ahead when the leader arrives, there's none beyond the arch, and no printed height reads the same as a pose's, or lower than a sweep.
+
+- Nobody is in a file twice. The first 30 of each grade have all six dancers, wires running both ways and a street that takes a sweep, and Grand's have a file of four.
+- A street is no larger than Plate XII. It has something to turn around, poles off the road, a name, and a note that's true of it.
+- *All plates* says how many of each grade are finished, offers the lowest that isn't, and takes a typed number. Spaces around it and zeros before it are ignored. Anything but the digits of a number from 1 to 999 gets "Choose a number from 1 to 999."
+- Previous and Next stay within the grade, or within the twelve plates. A finished street offers the next number, and a finished Plate XII or number 999 offers the list.
+- A street's address ends in, say, `?street=lively-40`, and a reload stays on it. A plate has the plain address, which opens whichever plate or street was last turned to, in any tab. Opening a street's address is turning to it, but reloading isn't. Turning adds nothing to the browser's history.
+- An address that names no such street opens what the plain one would, and says "There's no such street." until the next move or hint.
 
 ## What's proved
 
