@@ -185,7 +185,7 @@ test "the picture is described in words" {
   lead(tab, "e")
   expect tab.attribute(css(".street"), "aria-label")
     == "A Carnival street. The leader is at column 4, row 5, and the arch is at column 8, row 1. "
-      + "The road leads east, under a wire at 3.6 m."
+      + "The road leads east, under a wire at 3.6\u{a0}m."
 }
 
 test "each dancer in the street is drawn in their pose for the beat" {

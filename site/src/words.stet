@@ -10,13 +10,13 @@ import ./rules/solver { Hint }
 // The answer to something that the player tried, which lasts until the next move.
 pub type Notice = refused(Direction) | closed(Direction) | hint(Hint)
 
-// Heights are given to the nearest tenth of a meter.
+// Heights are given to the nearest tenth of a meter, with a space at which no line can break.
 pub fn meters(centimeters: Int) -> Text {
   tenths = (centimeters + 5) / 10
-  "{tenths / 10}.{tenths % 10} m"
+  "{tenths / 10}.{tenths % 10}\u{a0}m"
 }
 
-expect meters(360) == "3.6 m" and meters(325) == "3.3 m" and meters(297) == "3.0 m"
+expect [360, 325, 297].map(meters) == ["3.6\u{a0}m", "3.3\u{a0}m", "3.0\u{a0}m"]
 
 fn steps(count: Int) -> Text { count.with_noun("step", "steps") }
 
