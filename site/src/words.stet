@@ -6,13 +6,14 @@ import ./rules/grid { Direction, Square }
 import ./rules/procession { Procession, Stance }
 import ./rules/roads
 import ./rules/solver { Hint }
+import ./rules/wires
 
 // The answer to something that the player tried, which lasts until the next move.
 pub type Notice = refused(Direction) | closed(Direction) | hint(Hint)
 
-// Heights are given to the nearest tenth of a meter, with a space at which no line can break.
+// No line can break at this space.
 pub fn meters(centimeters: Int) -> Text {
-  tenths = (centimeters + 5) / 10
+  tenths = wires.tenths(centimeters)
   "{tenths / 10}.{tenths % 10}\u{a0}m"
 }
 

@@ -1,7 +1,11 @@
+import ./dancers { Pose }
 import ./grid { Direction, Square }
 
 // Heights are in centimeters.
 pub const pole_height = 560
+
+// Heights are printed to the nearest tenth of a meter.
+pub fn tenths(centimeters: Int) -> Int { (centimeters + 5) / 10 }
 
 // A wire runs for `span` squares from one pole to another, and its middle hangs `sag` below them.
 pub data Wire { from: Square, direction: Direction, span: Int, sag: Int }
@@ -31,6 +35,11 @@ pub fn Wire.height_over(self, square: Square) -> Int? {
   along = @from.distance_to(square)
   if along > @span or @square_at(along) != square { return none }
   @height_at(along)
+}
+
+// Whether a dancer has to bow or sweep to pass under the wire here.
+pub fn Wire.is_low_over(self, square: Square) -> Bool {
+  @height_over(square) is some(height) and height <= Pose.tall.height
 }
 
 pub proof fn sags_toward_the_middle(wire: Wire, outer: Int, inner: Int) {
