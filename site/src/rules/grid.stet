@@ -8,6 +8,12 @@ pub table Direction | columns: Int | rows: Int {
   west              | -1           | 0
 }
 
+pub fn Direction.right(self) -> Direction { Direction.all[(Int(self) + 1) % 4] }
+
+pub fn Direction.opposite(self) -> Direction { @right().right() }
+
+pub fn Direction.left(self) -> Direction { @opposite().right() }
+
 pub fn Square.toward(self, direction: Direction, squares: Int = 1) -> Square {
   Square { column: @column + direction.columns * squares, row: @row + direction.rows * squares }
 }

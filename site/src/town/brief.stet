@@ -1,0 +1,43 @@
+import ../rules/dancers { Dancer }
+import ../rules/grades { Grade }
+import ../rules/grid { Direction }
+import ./dice { Dice }
+
+// What's settled about a street before any road is tried. If these were drawn again for each try,
+// the choices that are easiest to lay out would crowd out the others.
+pub data Brief {
+  grade: Grade,
+  columns: Int,
+  rows: Int,
+  start_side: Direction,
+  arch_side: Direction,
+  dancers: Int,
+  // This dancer is somewhere in the file.
+  star: Dancer,
+  takes_a_sweep: Bool,
+}
+
+pub fn Brief.new(grade: Grade, edit dice: Dice) -> Brief {
+  (columns, rows) = match grade {
+    :gentle => (dice.between(10, 12), dice.between(7, 8))
+    :lively => (dice.between(11, 12), dice.between(8, 9))
+    :grand => (12, 9)
+  }
+
+  sides = dice.shuffled(Direction.all)
+  dancers = dice.between(grade.fewest, grade.most)
+  star = dice.pick(Dancer.all)
+  takes_a_sweep = can_sweep(star) and dancers <= Dancer.all.count(can_sweep) and dice.one_in(2)
+  Brief {
+    grade,
+    columns,
+    rows,
+    start_side: sides[0],
+    arch_side: sides[1],
+    dancers,
+    star,
+    takes_a_sweep,
+  }
+}
+
+pub fn can_sweep(dancer: Dancer) -> Bool { dancer.cycle().has(:sweep) }
