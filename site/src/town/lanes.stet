@@ -12,36 +12,31 @@ pub data Lanes { plan: Plan, file: List<Square>, gate: Square, island: List<Squa
 const tries = 40
 
 // The shortest way home, in steps, whatever the wires say.
-table shortest_way(grade: Grade) -> (Int, Int) {
+table way_home(grade: Grade) -> (Int, Int) {
   :gentle => (9, 16)
   :lively => (13, 22)
   :grand  => (16, 30)
 }
 
-table back_lanes(grade: Grade) -> Int {
-  :gentle => 1
-  :lively => 2
-  :grand  => 3
+table back_lanes(grade: Grade) -> (Int, Int) {
+  :gentle => (1, 2)
+  :lively => (2, 3)
+  :grand  => (2, 4)
 }
 
-// The island is one square deep, and this many wide.
+// Lays the main lane and the ring. The island is one square deep, and this many wide.
 pub fn lay(brief: Brief, take ground: Plan, island_width: Int, edit dice: Dice) -> Lanes? {
   var plan = ground
   main = try main_lane(edit plan, brief, edit dice)
   (file, gate) = (main[..brief.dancers].reversed(), main[main.size - 1])
   plan.put(gate, :gate)
   island = try ring(edit plan, island_width, edit dice)
-  for _ in 0..back_lanes(brief.grade) {
-    if not back_lane(edit plan, edit dice) { return none }
-  }
-
-  if try plan.steps_between(file[0], gate) < shortest_way(brief.grade).0 { return none }
   Lanes { plan, file, gate, island }
 }
 
 // The file comes straight in from its side, with a square to spare.
 fn main_lane(edit plan: Plan, brief: Brief, edit dice: Dice) -> List<Square>? {
-  (least, most) = shortest_way(brief.grade)
+  (least, most) = way_home(brief.grade)
   doors = plan.squares().filter(square => is_door(plan, square, brief.start_side))
   for _ in 0..tries {
     (door, inward) = (dice.pick(doors), brief.start_side.opposite())
@@ -116,14 +111,32 @@ fn ring(edit plan: Plan, width: Int, edit dice: Dice) -> List<Square>? {
   none
 }
 
-// A back lane leaves one road and joins another, so it gives the file another way around.
-fn back_lane(edit plan: Plan, edit dice: Dice) -> Bool {
-  roads = plan.squares().filter(square => plan.is_road(square) and plan.is_inside(square))
-  for _ in 0..tries {
+// A back lane leaves one road and joins another, so it gives the file another way around. Returns
+// false if there isn't room for enough of them.
+pub fn Lanes.add_back_lanes(
+  edit self,
+  grade: Grade,
+  edit dice: Dice,
+  is_allowed: fn(Lanes) -> Bool,
+) -> Bool {
+  (least, most) = back_lanes(grade)
+  roads = @plan.squares().filter(square => @plan.is_road(square) and @plan.is_inside(square))
+  var added = 0
+  for _ in 0..most * tries {
     (from, way, straight) = (dice.pick(roads), dice.pick(Direction.all), dice.between(2, 4))
-    lane = wander(plan, from, way, straight, none, edit dice)
-    if lane.size >= 4 and plan.is_road(lane[lane.size - 1]) and plan.pave(lane) { return true }
+    lane = wander(@plan, from, way, straight, none, edit dice)
+    if lane.size < 4 or not @plan.is_road(lane[lane.size - 1]) { continue }
+    var wider = self
+    if wider.plan.pave(lane) and wider.shortest_way() >= way_home(grade).0 and is_allowed(wider) {
+      self = wider
+      added += 1
+      if added == most { break }
+    }
   }
 
-  false
+  added >= least
+}
+
+pub fn Lanes.shortest_way(self) -> Int {
+  @plan.steps_between(@file[0], @gate) else panic("the main lane leads to the arch")
 }

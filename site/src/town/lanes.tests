@@ -2,9 +2,8 @@ fn laid_out(grade: Grade, seed: u32) -> (Brief, Lanes) {
   var dice = Dice(seed)
   brief = Brief(grade, edit dice)
   loop {
-    if lay(brief, Plan(brief.columns, brief.rows), 1, edit dice) is some(lanes) {
-      return (brief, lanes)
-    }
+    var lanes = lay(brief, Plan(brief.columns, brief.rows), 1, edit dice) else continue
+    if lanes.add_back_lanes(grade, edit dice, _ => true) { return (brief, lanes) }
   }
 }
 
