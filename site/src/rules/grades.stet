@@ -85,6 +85,11 @@ fn dips(level: Level, square: Square, spared: Int?) -> Bool {
 }
 
 fn is_delayed(puzzle: Puzzle) -> Bool {
-  unwired = Puzzle.of(Level { ..puzzle.opening.level, wires: [] }) else return false
-  puzzle.solution.beat() >= unwired.solution.beat() + least_delay
+  puzzle.solution.beat() >= unwired_finish(puzzle) + least_delay
+}
+
+// The earliest finish that there would be with no wires.
+pub fn unwired_finish(puzzle: Puzzle) -> Int {
+  Puzzle.of(Level { ..puzzle.opening.level, wires: [] })?.solution.beat()
+    else panic("taking wires down closes no road")
 }

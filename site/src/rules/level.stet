@@ -44,7 +44,7 @@ pub fn Level.new(map: Str, take wires: List<Wire>, take troupe: Troupe) -> Level
   Level { tiles, columns: lines[0].size, rows: lines.size, wires, troupe, start, gate }
 }
 
-fn tile_for(symbol: u8) -> Tile {
+pub fn tile_for(symbol: u8) -> Tile {
   if symbol.is_digit() { return :street }
   Tile.all.first_where(tile => tile.symbol == symbol) else panic("a map has an unknown symbol")
 }

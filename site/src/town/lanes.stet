@@ -9,13 +9,13 @@ import ./plan { Plan }
 pub data Lanes { plan: Plan, file: List<Square>, gate: Square, island: List<Square> }
 
 // A lane that doesn't fit is tried again this many times, before the whole plan is given up.
-const tries = 40
+const tries = 80
 
 // The shortest way home, in steps, whatever the wires say.
 table way_home(grade: Grade) -> (Int, Int) {
   :gentle => (9, 16)
   :lively => (13, 22)
-  :grand  => (16, 30)
+  :grand  => (15, 30)
 }
 
 table back_lanes(grade: Grade) -> (Int, Int) {
@@ -24,13 +24,13 @@ table back_lanes(grade: Grade) -> (Int, Int) {
   :grand  => (2, 4)
 }
 
-// Lays the main lane and the ring. The island is one square deep, and this many wide.
-pub fn lay(brief: Brief, take ground: Plan, island_width: Int, edit dice: Dice) -> Lanes? {
-  var plan = ground
+// Lays the main lane and the ring.
+pub fn lay(brief: Brief, edit dice: Dice) -> Lanes? {
+  var plan = Plan(brief.columns, brief.rows)
   main = try main_lane(edit plan, brief, edit dice)
   (file, gate) = (main[..brief.dancers].reversed(), main[main.size - 1])
   plan.put(gate, :gate)
-  island = try ring(edit plan, island_width, edit dice)
+  island = try ring(edit plan, brief.setting.island.width, edit dice)
   Lanes { plan, file, gate, island }
 }
 
@@ -74,7 +74,7 @@ fn wander(
       turns = [way.left(), way.right()].filter(turn => is_open(plan, at.toward(turn), turn == exit))
       if turns.is_empty() { return lane }
       way = dice.pick(turns)
-      run = dice.between(2, 4)
+      run = dice.pick([1, 2, 2, 3, 3, 4, 4])
     }
 
     at = at.toward(way)
@@ -137,6 +137,7 @@ pub fn Lanes.add_back_lanes(
   added >= least
 }
 
+// No route takes fewer steps than this.
 pub fn Lanes.shortest_way(self) -> Int {
   @plan.steps_between(@file[0], @gate) else panic("the main lane leads to the arch")
 }

@@ -1,8 +1,8 @@
 fn laid_out(grade: Grade, seed: u32) -> (Brief, Lanes) {
   var dice = Dice(seed)
-  brief = Brief(grade, edit dice)
+  brief = Brief(grade, Int(seed), edit dice)
   loop {
-    var lanes = lay(brief, Plan(brief.columns, brief.rows), 1, edit dice) else continue
+    var lanes = lay(brief, edit dice) else continue
     if lanes.add_back_lanes(grade, edit dice, _ => true) { return (brief, lanes) }
   }
 }

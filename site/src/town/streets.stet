@@ -1,42 +1,58 @@
 // A grade and a number seed the dice, and plans are tried until one makes a street of that grade.
+import ../plates { Plate }
 import ../rules/grades { Grade }
 import ../rules/level { Level }
 import ../rules/puzzle { Puzzle }
 import ./brief { Brief }
+import ./captions
 import ./casting
 import ./dice { Dice }
 import ./lanes
-import ./plan { Plan }
+import ./settings
 import ./stringing
 
 pub const last_number = 999
 
 pub type Number = Int where 1 <= it <= last_number
 
-pub fn lay_out(grade: Grade, number: Number) -> Puzzle {
-  var dice = Dice(u32(Int(grade) * 1000 + number))
-  brief = Brief(grade, edit dice)
+// Some briefs can't be met, so one is given up after this many plans.
+const patience = 100
+
+// A street can't look at the others in the time that it has to open. So these serials, whose first
+// seeds give the same roads as an earlier street's, are listed here and get second ones.
+const repeats = [322, 368, 505, 527, 538, 597, 665, 686, 692, 753, 817, 902, 971, 984, 1823]
+
+pub fn lay_out(grade: Grade, number: Number) -> Plate {
+  serial = Int(grade) * last_number + number
+  var dice = Dice(u32(if repeats.has(serial) { serial + 10_000 } else { serial }))
   loop {
-    level = propose(brief, edit dice) else continue
-    if Puzzle.of(level) is some(puzzle) and grade.admits(puzzle) { return puzzle }
+    brief = Brief(grade, serial, edit dice)
+    for _ in 0..patience {
+      level = propose(brief, edit dice) else continue
+      puzzle = Puzzle.of(level) else continue
+      if not grade.admits(puzzle) { continue }
+      note = captions.note(brief, puzzle, edit dice)
+      return Plate { numeral: "{grade.title} {number}", title: captions.name(brief), note, puzzle }
+    }
   }
 }
 
 fn propose(brief: Brief, edit dice: Dice) -> Level? {
-  var roads = try lanes.lay(brief, Plan(brief.columns, brief.rows), 1, edit dice)
-  wires = try stringing.string(brief, roads, edit dice)
+  var roads = try lanes.lay(brief, edit dice)
+  barring = try stringing.string(brief, roads, edit dice)
   has_room = roads.add_back_lanes(
     brief.grade,
     edit dice,
-    wider => stringing.lines_of(wires, brief, wider) is not none,
+    wider => stringing.lines_of(barring, brief, wider) is not none,
   )
   if not has_room { return none }
-  lines = try stringing.lines_of(wires, brief, roads)
-  troupe = try casting.cast(brief, roads, lines, edit dice)
-  var plan = copy roads.plan
-  for line in lines {
-    for foot in [line.wire.from, line.wire.to()] { plan.put(foot, :pole) }
+  var lines = try stringing.lines_of(barring, brief, roads)
+  if not dice.one_in(3) and stringing.another(lines, roads, edit dice) is some(line) {
+    lines.push(line)
   }
 
+  troupe = try casting.cast(brief, roads, lines, edit dice)
+  wires = lines.map(line => line.wire)
+  plan = try settings.furnish(brief, roads, wires, edit dice)
   Level(plan.map(roads.file), wires, troupe)
 }

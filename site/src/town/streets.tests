@@ -4,7 +4,7 @@ import ../words
 import ./survey {
   earliest_finish, has_a_way_around, heights, roads_beside, takes_a_sweep, too_low_for, within,
 }
-import ../rules/grid
+import ../rules/grid { Square }
 
 test "the survey gives the ticket's figures for the plates" {
   (index, earliest, unwired) = each((1, 18, 10), (6, 25, 17), (11, 48, 18))
@@ -36,7 +36,7 @@ fn expect_real_puzzle(grade: Grade, puzzle: Puzzle) {
 fn expect_fair(level: Level) {
   // One road leads to the arch, so none lies beyond it.
   [last_step] = roads_beside(level, level.gate) else panic("the arch should end one road")
-  beyond = grid.Square {
+  beyond = Square {
     column: 2 * level.gate.column - last_step.column,
     row: 2 * level.gate.row - last_step.row,
   }
@@ -54,7 +54,7 @@ test "every number of every grade is a fair puzzle, as its row of the table says
   set_time_limit(480s)
   grade = each(Grade.all)
   for number in 1..=999 {
-    puzzle = lay_out(grade, number)
+    puzzle = lay_out(grade, number).puzzle
     expect_in_table(grade, puzzle)
     expect_real_puzzle(grade, puzzle)
     expect_fair(puzzle.opening.level)
@@ -63,7 +63,7 @@ test "every number of every grade is a fair puzzle, as its row of the table says
 
 test "the first 30 of each grade have some of everything" {
   grade = each(Grade.all)
-  levels = List.filled_by(30, i => lay_out(grade, i + 1).opening.level)
+  levels = List.filled_by(30, i => lay_out(grade, i + 1).puzzle.opening.level)
   expect Dancer.all.all(dancer => levels.any(level => level.troupe.has(dancer)))
   expect Set.of(levels.flat_map(level => level.wires.map(wire => wire.direction.rows == 0))).size
     == 2

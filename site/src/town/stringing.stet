@@ -21,31 +21,24 @@ pub fn squares_under(wire: Wire) -> List<Square> {
   List.filled_by(wire.span + 1, along => wire.square_at(along))
 }
 
-// The first wire bars every route, as does the second in Grand, and there may be one more.
+// Finds a wire that bars every route, or in Grand two.
 pub fn string(brief: Brief, lanes: Lanes, edit dice: Dice) -> List<Wire>? {
-  choices = dice.shuffled(every_line(lanes))
-  var lines = List<Line>()
-  for place in 0..barring_wires(brief) + dice.below(2) {
-    if choices.first_where(
-      line => is_apart(line, lines) and does_its_job(line, place, brief, lanes)
-    ) is some(line) {
-      lines.push(line)
-    } else if place < barring_wires(brief) {
-      return none
-    }
+  barring = dice.shuffled(every_line(lanes)).filter(line => bars(lanes, line.low))
+  for first in barring {
+    if brief.takes_a_sweep and not bars(lanes, first.slack) { continue }
+    if brief.grade != :grand { return [first.wire] }
+    second = barring.first_where(line => is_apart(line.wire, first.wire)) else continue
+    return [first.wire, second.wire]
   }
 
-  lines.map(line => line.wire)
+  none
 }
 
-// What these wires cross. This is none if the lanes would spoil one of them.
+// What those wires cross, once there are more lanes. This is none if one no longer does its job.
 pub fn lines_of(wires: [Wire], brief: Brief, lanes: Lanes) -> List<Line>? {
-  var lines = List<Line>()
-  for place, wire in wires {
-    line = try line_of(wire, lanes)
-    if not does_its_job(line, place, brief, lanes) { return none }
-    lines.push(line)
-  }
+  lines = wires.filter_map(wire => line_of(wire, lanes))
+  if lines.size < wires.size or not lines.all(line => bars(lanes, line.low)) { return none }
+  if brief.takes_a_sweep and not bars(lanes, lines[0].slack) { return none }
 
   // A ring that's past the last low wire would be no use to anyone.
   ring = lanes.island[0].toward(:north)
@@ -53,28 +46,26 @@ pub fn lines_of(wires: [Wire], brief: Brief, lanes: Lanes) -> List<Line>? {
   if lanes.plan.steps_between(ring, lanes.gate, closed: low) is none { lines } else { none }
 }
 
-fn barring_wires(brief: Brief) -> Int {
-  if brief.grade == :grand { 2 } else { 1 }
-}
-
-fn does_its_job(line: Line, place: Int, brief: Brief, lanes: Lanes) -> Bool {
-  if place == 0 and brief.takes_a_sweep { return bars(lanes, line.slack) }
-  place >= barring_wires(brief) or bars(lanes, line.low)
+// One more wire, which there may be a way around.
+pub fn another(lines: [Line], lanes: Lanes, edit dice: Dice) -> Line? {
+  dice.shuffled(every_line(lanes))
+    .first_where(line => lines.all(other => is_apart(line.wire, other.wire)))
 }
 
 fn bars(lanes: Lanes, closed: [Square]) -> Bool {
   not closed.is_empty() and lanes.plan.steps_between(lanes.file[0], lanes.gate, closed) is none
 }
 
-fn is_apart(line: Line, others: [Line]) -> Bool {
-  taken = others.flat_map(other => squares_under(other.wire))
-  squares_under(line.wire).all(square => taken.all(other => square.distance_to(other) >= 2))
+fn is_apart(wire: Wire, other: Wire) -> Bool {
+  taken = squares_under(other)
+  squares_under(wire).all(square => taken.all(near => square.distance_to(near) >= 2))
 }
 
 fn every_line(lanes: Lanes) -> List<Line> {
   var lines = List<Line>()
-  for from in lanes.plan.squares() {
+  for from in lanes.plan.squares().filter(square => has_room_for_pole(square, lanes)) {
     for (direction, span, sag) in hangings {
+      if not has_room_for_pole(from.toward(direction, squares: span), lanes) { continue }
       if line_of(Wire { from, direction, span, sag }, lanes) is some(line) { lines.push(line) }
     }
   }
@@ -86,7 +77,8 @@ fn every_line(lanes: Lanes) -> List<Line> {
 // keeps away from the file at both ends of its route.
 fn line_of(wire: Wire, lanes: Lanes) -> Line? {
   plan = lanes.plan
-  if plan.at(wire.from) is not some(:lawn) or plan.at(wire.to()) is not some(:lawn) { return none }
+  if plan.is_road(wire.from) or plan.is_road(wire.to()) { return none }
+
   var line = Line { wire, low: [], slack: [] }
   for along in 0..=wire.span {
     square = wire.square_at(along)
@@ -95,6 +87,7 @@ fn line_of(wire: Wire, lanes: Lanes) -> Line? {
     if not plan.is_road(square)
         or plan.is_road(square.toward(wire.direction))
         or square.distance_to(lanes.gate) < lanes.file.size
+        or hides(lanes.gate, square)
         or lanes.file.any(start => square.distance_to(start) < 2) {
       return none
     }
@@ -104,4 +97,13 @@ fn line_of(wire: Wire, lanes: Lanes) -> Line? {
   }
 
   if line.low.is_empty() { none } else { line }
+}
+
+fn has_room_for_pole(foot: Square, lanes: Lanes) -> Bool {
+  lanes.plan.at(foot) is some(:lawn) and not hides(foot, lanes.gate) and not hides(lanes.gate, foot)
+}
+
+// A pole or the arch is over two rows tall in the picture.
+fn hides(post: Square, square: Square) -> Bool {
+  0 <= post.row - square.row <= 2 and -1 <= square.column - post.column <= 0
 }
