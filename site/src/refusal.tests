@@ -122,7 +122,7 @@ test "a dancer who would be going west is sketched that way" {
 }
 
 // One refused step for each place that a file can stand, way that it can try and group to blame.
-fn every_refusal(opening: Procession) -> List<(Procession, Direction)> {
+pub fn every_refusal(opening: Procession) -> List<(Procession, Direction)> {
   var found = Map<(List<Square>, Direction, List<Dancer>), (Procession, Direction)>()
   var waiting: List<Procession> = [opening], seen = Set<Situation>()
   while waiting.pop() is some(procession) {
@@ -189,4 +189,9 @@ test "no refusal on any plate hides a dancer, a height or the road, or faces the
       expect faces_west(tab, dancer.name) == (across == Direction.west)
     }
   }
+}
+
+// The room that the sketches of a refused step take.
+pub fn sketch_areas(procession: Procession, direction: Direction) -> List<Area> {
+  berths(procession, blames(procession, direction)).map(at => sketch_area.at(at))
 }

@@ -19,11 +19,10 @@ const arrow_area = Area { left: -8.5, top: -8.5, right: 8.5, bottom: 8.5 }
 live arrows = Direction.all.filter(way => game.procession.is_open(way) and game.refused_way != way)
 
 // During a refusal, the heights move out from under the dancers and the arrows.
-live in_the_way = if game.refused_way is none {
-  []
-} else {
-  game.procession.stances().map(area_of)
-    + @arrows.map(way => arrow_area.at(arrow_spot(game.procession, way)))
+live in_the_way = if game.refused_way is none { [] } else { areas_of(game.procession, @arrows) }
+
+pub fn areas_of(procession: Procession, ways: [Direction]) -> List<Area> {
+  procession.stances().map(area_of) + ways.map(way => arrow_area.at(arrow_spot(procession, way)))
 }
 
 fn arrow_spot(procession: Procession, direction: Direction) -> Point {

@@ -8,6 +8,7 @@ import ../rules/grid { Direction, Square }
 import ../rules/level { Level }
 import ../rules/procession { Procession }
 import ../rules/wires { Wire, pole_height }
+import ../town/stringing { samplers }
 import ./choreography { Placement, placements }
 import ./projection { Point, center, drawn_height }
 import ./tracing { contents, placed }
@@ -107,14 +108,15 @@ test "between beats, nobody is drawn through a wire" {
   set_time_limit(480s)
   dancer = each(Dancer.all)
   frames = film(dancer)
-  var touched = Set<Text>()
-  for plate in plates {
-    level = plate.puzzle.opening.level
-    if not level.troupe.has(dancer) { continue }
+  var touched = Set<(List<Wire>, Square, Square)>()
+  levels = plates.map(plate => plate.puzzle.opening.level).filter(level => level.troupe.has(dancer))
+  for level in levels + samplers().map(level => Frozen.of(level)) {
     for beat in 1..=dancer.cycle().size {
       step = frames.filter(shot => shot.beat == beat)
       for (from, to) in strides(level, dancer, beat) {
-        if not passes_cleanly(level, dancer, from, to, step) { _ = touched.add(plate.numeral) }
+        if not passes_cleanly(level, dancer, from, to, step) {
+          _ = touched.add((level.wires, from, to))
+        }
       }
     }
   }

@@ -2,9 +2,15 @@ import test_tabs { css, open_tab, wait }
 import ../plates { plates }
 import ../playing { drawn_at, lead, spot, turn_to }
 import ../rules/dancers { Dancer }
+import ../town/stringing { samplers }
 import ./figure { studies_of }
 import ./projection { mix }
 import ./tracing { along_path, outline, reach }
+
+// The room that each height takes, once it has moved out of the way.
+pub fn height_areas(level: Level, in_the_way: [Area]) -> List<Area> {
+  height_spots(level, in_the_way).map(at => height_area.at(at))
+}
 
 // How far a point is below a drawn wire.
 fn gap_below(drawn: [Point], at: Point) -> F64 {
@@ -38,6 +44,13 @@ test "on every plate, a dancer is drawn under a wire just when they clear it" wi
       level = plate.puzzle.opening.level
       if level.troupe.has(dancer) { expect misdrawn_squares(level, pose, figure) == [] }
     }
+  }
+}
+
+test "under any new street's wire, a dancer is drawn just when they clear it" with test_tabs {
+  set_time_limit(120s)
+  for pose, figure in studies_of(each(Dancer.all)) {
+    for level in samplers() { expect misdrawn_squares(level, pose, figure) == [] }
   }
 }
 

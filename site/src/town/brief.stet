@@ -23,8 +23,9 @@ pub data Brief {
 }
 
 pub fn Brief.new(grade: Grade, serial: Int, edit dice: Dice) -> Brief {
+  // A narrower street wouldn't always have room in its sky for a refusal's sketches.
   (columns, rows) = match grade {
-    :gentle => (dice.between(10, 12), dice.between(7, 8))
+    :gentle => (dice.between(11, 12), dice.between(7, 8))
     :lively => (dice.between(11, 12), dice.between(8, 9))
     :grand => (12, 9)
   }

@@ -20,7 +20,7 @@ const patience = 100
 
 // A street can't look at the others in the time that it has to open. So these serials, whose first
 // seeds give the same roads as an earlier street's, are listed here and get second ones.
-const repeats = [322, 368, 505, 527, 538, 597, 665, 686, 692, 753, 817, 902, 971, 984, 1823]
+const repeats = [589, 678, 813, 858, 944, 2555, 2606, 2625]
 
 pub fn lay_out(grade: Grade, number: Number) -> Plate {
   serial = Int(grade) * last_number + number

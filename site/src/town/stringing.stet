@@ -7,11 +7,12 @@ import ./dice { Dice }
 import ./lanes { Lanes }
 
 // Each of these ways to hang a wire, as a direction, span and sag, prints heights that are plain to
-// read, and leaves room for the dancers' costumes.
-pub const hangings: List<(Direction, Int, Int)> = [
+// read, and leaves room for the dancers' costumes. A steeper one that ran east would touch their
+// wings.
+const hangings: List<(Direction, Int, Int)> = [
   (:south, 4, 180), (:south, 4, 200), (:south, 5, 220), (:south, 6, 225), (:south, 7, 225),
-  (:south, 7, 280), (:south, 8, 290), (:east, 5, 220), (:east, 6, 225), (:east, 7, 225),
-  (:east, 7, 280), (:east, 8, 230), (:east, 8, 290),
+  (:south, 7, 280), (:south, 8, 290), (:east, 5, 190), (:east, 6, 225), (:east, 7, 225),
+  (:east, 8, 230), (:east, 8, 270), (:east, 9, 290),
 ]
 
 // A wire, and the road squares under it that are too low to stand tall on, or even to bow on.
