@@ -5,10 +5,11 @@ import ./controls { Controls }
 import ./count { Count }
 import ./game
 import ./keys
-import ./plates { plates }
 import ./preface { Preface }
 import ./street { Street }
 import ./studies { Studies }
+
+var shows_contents = false
 
 view Page() {
   <main class="plate light" on.keydown={keys.press(event)}>
@@ -19,11 +20,11 @@ view Page() {
     </header>
     <section class="scene">
       <hgroup>
-        <h2><span class="numeral">"Plate {game.plate.numeral}. "</span>{game.plate.title}</h2>
+        <h2><span class="numeral">"{game.folio.label()}. "</span>{game.plate.title}</h2>
         <p>{game.plate.note}</p>
       </hgroup>
       <Street/>
-      <Controls/>
+      <Controls on.ask_for_list={@shows_contents = true}/>
     </section>
     <aside>
       <Studies/>
@@ -33,7 +34,6 @@ view Page() {
 }
 
 view Navigation() {
-  var shows_contents = false
   var shows_preface = false
 
   <nav>
@@ -41,8 +41,8 @@ view Navigation() {
     <button
       class="ghost icon"
       aria-label="Previous plate"
-      disabled={game.plate_index == 0}
-      on.click={game.turn_to(game.plate_index - 1)}
+      disabled={game.folio.turned(-1) is none}
+      on.click={game.turn_to(game.folio.turned(-1) else return)}
     >
       <Icon name={icons.chevron_left}/>
     </button>
@@ -50,8 +50,8 @@ view Navigation() {
     <button
       class="ghost icon"
       aria-label="Next plate"
-      disabled={game.plate_index == plates.size - 1}
-      on.click={game.turn_to(game.plate_index + 1)}
+      disabled={game.folio.turned(1) is none}
+      on.click={game.turn_to(game.folio.turned(1) else return)}
     >
       <Icon name={icons.chevron_right}/>
     </button>

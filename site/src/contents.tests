@@ -1,5 +1,8 @@
-import test_tabs { css, open_tab }
-import ./playing { beat, drawn_at, lead, spot, status, turn_to }
+import json
+import test_tabs { BrowserTab, css, open_tab }
+import ./playing {
+  beat, drawn_at, lead, letters, open_folio, spot, status, turn_to, turn_to_street,
+}
 
 with test_tabs
 
@@ -38,4 +41,107 @@ test "a follower who wouldn't clear is the one who's shown" {
   expect status(tab)
     == "Imani would be standing tall at 4.0 m, where the wire hangs at 2.9 m. "
       + "Undo, and come to it on another beat."
+}
+
+fn finish(tab: BrowserTab, grade: Grade, number: Int) {
+  turn_to_street(tab, grade.title, number)
+  lead(tab, letters(streets.lay_out(grade, number).puzzle.solution.route()))
+  expect status(tab).ends_with("There’s no quicker way.")
+}
+
+test "the list counts each grade's finished streets, and offers the lowest of the rest" {
+  tab = open_tab("/")
+  finish(tab, :gentle, 3)
+  finish(tab, :gentle, 1)
+  if each(false, true) {
+    tab.click("Start over")
+    tab.reload()
+    expect open_folio(tab) == "Gentle 1" and beat(tab) == 1
+  }
+
+  tab.click("All plates")
+  expect tab.texts(css(".tally")) == ["2 finished", "None finished", "None finished"]
+  expect tab.texts(css(".offer")) == ["Dance Gentle 2", "Dance Lively 1", "Dance Grand 1"]
+  tab.click("Dance Gentle 2")
+  expect open_folio(tab) == "Gentle 2" and beat(tab) == 1 and tab.count(css(".contents")) == 0
+}
+
+test "a grade that's all finished has nothing to offer, but still takes a number" {
+  tab = open_tab("/")
+  best_beats = Map.of(List.filled_by(999, i => "lively-{i + 1}"), key => (key, 30))
+  tab.store(:local, "low-wires", `{"best_beats":` + json.encode(best_beats) + "}")
+  tab.click("All plates")
+  expect tab.texts(css(".tally")) == ["None finished", "999 finished", "None finished"]
+  expect tab.texts(css(".offer")) == ["Dance Gentle 1", "Dance Grand 1"]
+  tab.type("Lively number", "999")
+  tab.click("Open that Lively number")
+  expect open_folio(tab) == "Lively 999"
+}
+
+test "anything but a number from 1 to 999 is refused, and typing never moves the file" {
+  set_time_limit(120s)
+  tab = open_tab("/")
+  tab.click("Next plate")
+  lead(tab, "eeee")
+  saved = tab.stored(:local, "low-wires")
+  tab.click("All plates")
+  grade = each("Gentle", "Lively", "Grand")
+  for wrong in ["0", "1000", "2.5", "zrh", ""] {
+    tab.type("{grade} number", wrong)
+    for key in [
+      "z", "r", "h", "left", "right", "up", "down", "backspace", "backspace", "backspace",
+    ] {
+      tab.press(key)
+    }
+
+    tab.type("{grade} number", wrong)
+    expect not tab.is_visible("Choose a number from 1 to 999.")
+    tab.press("enter")
+    expect tab.is_visible("Choose a number from 1 to 999.")
+    expect open_folio(tab) == "Plate II" and beat(tab) == 5
+    expect status(tab) == "The procession dances on." and tab.stored(:local, "low-wires") == saved
+  }
+
+  tab.type("{grade} number", "7")
+  tab.press("enter")
+  expect open_folio(tab) == "{grade} 7" and beat(tab) == 1
+}
+
+test "Previous and Next stay within the grade" {
+  grade = each("Gentle", "Lively", "Grand")
+  tab = open_tab("/")
+  turn_to_street(tab, grade, 2)
+  tab.click("Previous plate")
+  expect open_folio(tab) == "{grade} 1" and tab.is_disabled("Previous plate")
+  turn_to_street(tab, grade, 998)
+  tab.click("Next plate")
+  expect open_folio(tab) == "{grade} 999" and tab.is_disabled("Next plate")
+}
+
+test "a finished street offers the next number, and the last one offers the list" {
+  tab = open_tab("/")
+  finish(tab, :gentle, 998)
+  tab.click("On to Gentle 999")
+  expect open_folio(tab) == "Gentle 999" and beat(tab) == 1
+  finish(tab, :gentle, 999)
+  tab.click("On to the list")
+  expect tab.is_focused("Dance Gentle 1")
+}
+
+test "a browser that was saved before there were new streets opens as it was left" {
+  tab = open_tab("/")
+  last_lap = json.encode(plates[11].puzzle.solution.route().map(way => Text(way.name)))
+  routes = `{"XII":` + last_lap + `,"II":["east","east","east","east"]}`
+  tab.store(
+    :local,
+    "low-wires",
+    `{"bookmark":"II","routes":` + routes + `,"best_beats":{"XII":48}}`,
+  )
+  tab.reload()
+  expect open_folio(tab) == "Plate II" and beat(tab) == 5
+  tab.click("All plates")
+  expect tab.texts(css(".standing"))[11] == "✦ Danced in 48, the fewest"
+  tab.click(css(".entry i", text: "Last Lap"))
+  tab.click("On to the list")
+  expect tab.is_focused("Dance Gentle 1")
 }

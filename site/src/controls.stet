@@ -1,22 +1,21 @@
 import icons { Icon }
 import ./game
 import ./motion
-import ./plates { plates }
 import ./rules/grid { Direction }
 import ./words
 
-pub view Controls() {
+pub view Controls(on.ask_for_list) {
   <div class="controls">
     <p class="beat">"Beat " <b>"{game.shown_beat}"</b></p>
     <p role="status" class.refused={not game.too_tall.is_empty()}>
       {words.commentary(game.attempt, game.notice, game.plate.puzzle.solution.beat())}
     </p>
-    <Actions/>
+    <Actions on.ask_for_list={on.ask_for_list()}/>
     <Compass/>
   </div>
 }
 
-view Actions() {
+view Actions(on.ask_for_list) {
   <div class="actions">
     <button disabled={not game.can_undo} on.click={game.undo()}>
       <Icon name={icons.undo_2}/>"Undo"
@@ -24,10 +23,10 @@ view Actions() {
     <button disabled={game.is_at_start} on.click={game.start_over()}>"Start over"</button>
     if game.procession.has_arrived() {
       <button on.click={motion.replay(game.procession)}>"Watch again"</button>
-      if plates.get(game.plate_index + 1) is some(next) {
-        <button class="primary" on.click={game.turn_to(game.plate_index + 1)}>
-          "On to Plate {next.numeral}"
-        </button>
+      if game.folio.turned(1) is some(next) {
+        <button class="primary" on.click={game.turn_to(next)}>"On to {next.label()}"</button>
+      } else {
+        <button class="primary" on.click={on.ask_for_list()}>"On to the list"</button>
       }
     } else {
       <button on.click={game.ask_for_hint()}>"Hint"</button>

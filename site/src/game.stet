@@ -1,3 +1,4 @@
+import ./folio { Folio }
 import ./motion
 import ./notebook
 import ./plates { plates }
@@ -6,11 +7,11 @@ import ./rules/grid { Direction }
 import ./rules/solver
 import ./words { Notice }
 
-pub var plate_index = 0
+pub var folio = Folio.plate(0)
 pub var attempt = Attempt(plates[0].puzzle.opening)
 pub var notice: Notice? = none
 
-pub live plate = plates[@plate_index]
+pub live plate = @folio.open()
 pub live procession = @attempt.procession
 pub live is_at_start = @procession.beat() == 1
 pub live can_undo = not @is_at_start or @attempt.dropped is not none
@@ -23,26 +24,28 @@ pub live shown_beat = min(@danced_beat, @procession.beat())
 pub live refused_way = if @notice is some(:refused(direction)) { some(direction) } else { none }
 pub live too_tall = if @refused_way is some(way) { @procession.too_tall(way) } else { [] }
 
-task begin {
-  open(plates.find_where(other => other.numeral == notebook.bookmark()) else 0)
-}
+task begin { open(notebook.bookmark()) }
 
 // A move saves the whole route, so a tab that had fallen behind would erase another's steps.
 task keep_up_with_other_tabs {
-  restart on notebook.route(@plate.numeral)
+  restart on notebook.route(@folio)
 
-  if notebook.route(@plate.numeral) != @procession.route() { open(@plate_index) }
+  if notebook.route(@folio) != @procession.route() { take_up_saved_route() }
 }
 
-pub fn turn_to(index: Int) {
-  if index != @plate_index { open(index) }
-  notebook.move_bookmark(@plate.numeral)
+pub fn turn_to(wanted: Folio) {
+  if wanted != @folio { open(wanted) }
+  notebook.move_bookmark(wanted)
 }
 
-fn open(index: Int) {
-  @plate_index = index
+fn open(wanted: Folio) {
+  @folio = wanted
+  take_up_saved_route()
+}
+
+fn take_up_saved_route() {
   var saved = @plate.puzzle.opening
-  saved.follow(notebook.route(@plate.numeral))
+  saved.follow(notebook.route(@folio))
   @attempt = Attempt(saved)
   @notice = none
   motion.jump_to(@procession)
@@ -79,6 +82,6 @@ pub fn ask_for_hint() {
 
 fn after_move() {
   @notice = none
-  notebook.record(@plate.numeral, @procession)
+  notebook.record(@folio, @procession)
   motion.walk(@procession)
 }

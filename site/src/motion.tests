@@ -58,7 +58,8 @@ test "every plate can be played to its end" {
   for direction in solution.route() { tab.click(css(".next.{direction.name}")) }
   expect status(tab)
     == "Everyone is through in {solution.beat()} beats, and nobody changed a step. There’s no quicker way."
-  expect tab.count(css(".actions .primary")) == if index < 11 { 1 } else { 0 }
+  onward = plates.get(index + 1).map(next => "On to Plate {next.numeral}") else "On to the list"
+  expect tab.texts(css(".actions .primary")) == [onward]
 }
 
 test "at rest, a finished plate has nobody left outside the arch" {

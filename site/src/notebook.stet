@@ -1,6 +1,7 @@
-// What the browser remembers between visits. Plates are known by their numerals.
+// What the browser remembers between visits. Plates and streets are known by their keys.
 import json { Json }
 import storage
+import ./folio { Folio }
 import ./rules/grid { Direction }
 import ./rules/procession { Procession }
 
@@ -15,24 +16,25 @@ Notes is Json
 
 live notes = storage.slot("low-wires", Notes {})
 
-pub fn bookmark() -> Text { @notes.value.bookmark }
+pub fn bookmark() -> Folio { Folio.from_key(@notes.value.bookmark) else :plate(0) }
 
-pub fn route(numeral: Str) -> List<Direction> {
-  names = @notes.value.routes.get(numeral) else return []
+pub fn route(folio: Folio) -> List<Direction> {
+  names = @notes.value.routes.get(folio.key()) else return []
   names.filter_map(name => Direction.from_name(name))
 }
 
 // The earliest beat on which the player has finished a plate.
-pub fn best_beat(numeral: Str) -> Int? { @notes.value.best_beats.get(numeral) }
+pub fn best_beat(folio: Folio) -> Int? { @notes.value.best_beats.get(folio.key()) }
 
-pub fn move_bookmark(numeral: Str) { @notes.change(it => it.bookmark = numeral) }
+pub fn move_bookmark(folio: Folio) { @notes.change(it => it.bookmark = folio.key()) }
 
-pub fn record(numeral: Str, procession: Procession) {
-  @notes.change(it => {
-    it.routes[numeral] = procession.route().map(direction => Text(direction.name))
-    if procession.has_arrived() {
-      it.best_beats[numeral] =
-        min(procession.beat(), it.best_beats.get(numeral) else procession.beat())
-    }
-  })
+pub fn record(folio: Folio, procession: Procession) {
+  @notes.change(it => it.record(folio.key(), procession))
+}
+
+fn Notes.record(edit self, key: Str, procession: Procession) {
+  @routes[key] = procession.route().map(direction => Text(direction.name))
+  if procession.has_arrived() {
+    @best_beats[key] = min(procession.beat(), @best_beats.get(key) else procession.beat())
+  }
 }

@@ -1,5 +1,6 @@
 import test_tabs { BrowserTab, css, wait }
 import ./rules/dancers { Pose }
+import ./rules/grid { Direction }
 
 // Presses an arrow key for each of the letters n, e, s and w.
 pub fn lead(tab: BrowserTab, route: Str) {
@@ -43,3 +44,16 @@ pub fn turn_to(tab: BrowserTab, title: Str) {
   tab.click("All plates")
   tab.click(css(".entry i", text: title))
 }
+
+// Types a street's number in the list. Its grade is written as the list writes it.
+pub fn turn_to_street(tab: BrowserTab, grade: Str, number: Int) {
+  tab.click("All plates")
+  tab.type("{grade} number", "{number}")
+  tab.press("enter")
+}
+
+// Which plate or street is open, as in "Plate II" or "Lively 40".
+pub fn open_folio(tab: BrowserTab) -> Text { tab.texts(css(".numeral"))[0].cut('.').0 }
+
+// A route in the letters that `lead` takes.
+pub fn letters(route: [Direction]) -> Text { route.map(way => Text(way.name[..1])).join("") }

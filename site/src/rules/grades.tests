@@ -1,5 +1,4 @@
 import ../plates { plates }
-import ./dancers { Dancer }
 import ./level { Troupe }
 
 fn plate(numeral: Str) -> Puzzle {

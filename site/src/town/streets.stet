@@ -32,7 +32,7 @@ pub fn lay_out(grade: Grade, number: Number) -> Plate {
       puzzle = Puzzle.of(level) else continue
       if not grade.admits(puzzle) { continue }
       note = captions.note(brief, puzzle, edit dice)
-      return Plate { numeral: "{grade.title} {number}", title: captions.name(brief), note, puzzle }
+      return Plate { numeral: "{number}", title: captions.name(brief), note, puzzle }
     }
   }
 }
