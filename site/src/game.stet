@@ -1,3 +1,4 @@
+import ./address
 import ./folio { Folio }
 import ./motion
 import ./notebook
@@ -24,7 +25,17 @@ pub live shown_beat = min(@danced_beat, @procession.beat())
 pub live refused_way = if @notice is some(:refused(direction)) { some(direction) } else { none }
 pub live too_tall = if @refused_way is some(way) { @procession.too_tall(way) } else { [] }
 
-task begin { open(notebook.bookmark()) }
+task begin {
+  request = address.request()
+  if request is :street(named) {
+    // Following a link is turning to its street, but a reload isn't.
+    if not address.was_showing(named) { notebook.move_bookmark(named) }
+    open(named)
+  } else {
+    open(notebook.bookmark())
+    if request == :no_such_street { @notice = :no_such_street }
+  }
+}
 
 // A move saves the whole route, so a tab that had fallen behind would erase another's steps.
 task keep_up_with_other_tabs {
@@ -40,6 +51,7 @@ pub fn turn_to(wanted: Folio) {
 
 fn open(wanted: Folio) {
   @folio = wanted
+  address.show(wanted)
   take_up_saved_route()
 }
 

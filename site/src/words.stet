@@ -9,7 +9,7 @@ import ./rules/solver { Hint }
 import ./rules/wires
 
 // The answer to something that the player tried, which lasts until the next move.
-pub type Notice = refused(Direction) | closed(Direction) | hint(Hint)
+pub type Notice = refused(Direction) | closed(Direction) | hint(Hint) | no_such_street
 
 // No line can break at this space.
 pub fn meters(centimeters: Int) -> Text {
@@ -30,7 +30,11 @@ table doing(pose: Pose) -> Str {
 // The sentence under the picture.
 pub fn commentary(attempt: Attempt, notice: Notice?, earliest_finish: Beat) -> Text {
   procession = attempt.procession
-  if procession.has_arrived() { return arrival(procession.beat(), earliest_finish) }
+  if procession.has_arrived() {
+    verdict = arrival(procession.beat(), earliest_finish)
+    return if notice is some(:no_such_street) { "{remark(procession, notice)} {verdict}" } else { verdict }
+  }
+
   dropped = attempt.dropped else return remark(procession, notice)
   lead_in = if notice is none { "Back at the start." } else { remark(procession, notice) }
   "{lead_in} Undo will bring back your whole route, to beat {dropped.beat()}."
@@ -43,6 +47,7 @@ fn remark(procession: Procession, notice: Notice?) -> Text {
     some(:hint(:go(direction, steps_left))) =>
       "Go {direction.name}. From here, the arch can be reached in {steps(steps_left)}."
     some(:hint(:undo(beats))) => "There’s no way through from here. Undo {steps(beats)}."
+    some(:no_such_street) => "There’s no such street."
     none => progress(procession)
   }
 }
