@@ -1,6 +1,7 @@
 import test_tabs { BrowserTab, css, open_tab }
 import ./plates { plates }
-import ./playing { lead, turn_to }
+import ./playing { lead, letters, turn_to, turn_to_street }
+import ./town/streets { lay_out }
 
 with test_tabs
 
@@ -22,11 +23,26 @@ const windows: List<(Int, Int)> = [
   (1024, 600), (1200, 450), (1366, 768), (1920, 1080),
 ]
 
+// Of the streets that are as large as Plate XII, these have the longest heading and the longest
+// note.
+const wordy_streets = [155, 875]
+
+fn for_each_plate_and_wordy_street(tab: BrowserTab, measure: fn()) {
+  for plate in plates {
+    turn_to(tab, plate.title)
+    measure()
+  }
+
+  for number in wordy_streets {
+    turn_to_street(tab, "Grand", number)
+    measure()
+  }
+}
+
 test "in any window, the street and its controls can be seen together" {
   set_time_limit(240s)
   tab = open_tab("/")
-  for plate in plates {
-    turn_to(tab, plate.title)
+  for_each_plate_and_wordy_street(tab, () => {
     for (width, height) in windows {
       tab.resize(width, height)
       top = tab.bounding_box(css(".plate")).y
@@ -37,7 +53,7 @@ test "in any window, the street and its controls can be seen together" {
       expect not tab.overflows_horizontally(css("html"))
       expect tab.bounding_box(css(".street")).height >= 160.0
     }
-  }
+  })
 }
 
 test "Start over doesn't slide into Undo's place when a plate ends" {
@@ -85,8 +101,7 @@ test "on a small phone that's on its side, the street and its controls are all i
 test "in any window, every height can be read, and none runs into another" {
   set_time_limit(240s)
   tab = open_tab("/")
-  for plate in plates {
-    turn_to(tab, plate.title)
+  for_each_plate_and_wordy_street(tab, () => {
     for (width, height) in windows {
       tab.resize(width, height)
       labels = tab.bounding_boxes(css(".crossing text"))
@@ -95,5 +110,24 @@ test "in any window, every height can be read, and none runs into another" {
         expect not labels[..i].any(other => other.overlaps(label))
       }
     }
+  })
+}
+
+test "in any window, a finished street's buttons and the list's grades fit" {
+  set_time_limit(240s)
+  number = each(998, 999)
+  tab = open_tab("/?street=lively-{number}")
+  tab.set_reduced_motion(true)
+  lead(tab, letters(lay_out(:lively, number).puzzle.solution.route()))
+  for (width, height) in windows {
+    tab.resize(width, height)
+    expect bottom(tab, ".actions") - tab.bounding_box(css(".plate")).y <= F64(height)
+    expect not tab.overflows_horizontally(css("html"))
+  }
+
+  tab.click("All plates")
+  for (width, height) in windows {
+    tab.resize(width, height)
+    expect not tab.overflows_horizontally(css(".contents"))
   }
 }

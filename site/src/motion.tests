@@ -1,6 +1,10 @@
-import test_tabs { css, open_tab, wait }
+import test_tabs { BrowserTab, becomes_true, css, open_tab, wait }
+import ./art/projection { center }
 import ./plates { plates }
 import ./playing { beat, drawn_at, lead, spot, status, turn_to }
+import ./rules/grades { Grade }
+import ./rules/grid { Square }
+import ./town/streets { lay_out }
 
 with test_tabs
 
@@ -77,4 +81,40 @@ test "at rest, a finished plate has nobody left outside the arch" {
   tab.click("Undo")
   expect beat(tab) == 13 and drawn_at(tab, "odile") == spot(7, 1)
   expect drawn_at(tab, "kwesi") == spot(8, 1) and drawn_at(tab, "marisol") == spot(9, 1)
+}
+
+test "hints lead home on a new street, and then everyone dances through the arch" {
+  set_time_limit(240s)
+  (grade, fewest, most) =
+    each((Grade.gentle, 13, 21), (Grade.lively, 22, 31), (Grade.grand, 32, 59))
+  number = each(1, 500, 999)
+  tab = open_tab("/?street={grade.name}-{number}")
+  tab.set_frame_rate(10)
+  tab.click("Hint")
+  steps = status(tab).words().list().filter_map(word => word.to_int())[0]
+  expect fewest <= steps <= most
+  for _ in 0..steps {
+    tab.press("h")
+    tab.click(css(".hinted"))
+  }
+
+  expect status(tab).ends_with("There’s no quicker way.") and beat(tab) == steps + 1
+
+  // The parade begins from the start, and each dancer fades out in turn just past the arch.
+  level = lay_out(grade, number).puzzle.opening.level
+  expect becomes_true(20s, () => beat(tab) == 1)
+  wait(1s * steps * 10 / 22 - 1s)
+  expect becomes_true(2s, () => beat(tab) == steps + 1)
+  for dancer in level.troupe {
+    expect becomes_true(2s, () => is_leaving(tab, dancer.name, level.gate))
+  }
+
+  expect becomes_true(2s, () => tab.count(css(".dancer")) == 0)
+}
+
+fn is_leaving(tab: BrowserTab, name: Str, gate: Square) -> Bool {
+  transform = tab.attribute(css(".dancer.{name}"), "transform") else return false
+  at = transform[10..transform.size - 1].words().list().filter_map(number => number.to_float())
+  is_fading = tab.attribute(css(".dancer.{name}"), "opacity") != "1"
+  is_fading and (at[0] - center(gate).x).hypot(at[1] - center(gate).y) <= 64.0
 }

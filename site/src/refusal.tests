@@ -1,8 +1,10 @@
 import json
 import test_tabs { BoundingBox, BrowserTab, css, open_tab, wait }
+import ./folio { Folio }
 import ./plates { plates }
 import ./playing { beat, lead, pose_of, status, turn_to }
 import ./rules/dancers { Dancer, Pose }
+import ./rules/grades { Grade }
 import ./rules/grid { Direction, Square }
 import ./rules/procession { Procession }
 import ./rules/solver { Situation, situation }
@@ -168,13 +170,24 @@ fn expect_nothing_hidden(tab: BrowserTab) {
 // A phone's lettering takes the most room.
 test "no refusal on any plate hides a dancer, a height or the road, or faces the wrong way" {
   set_time_limit(480s)
-  plate = plates[each(0..plates.size)]
+  index = each(0..plates.size)
   tab = open_tab("/")
+  turn_to(tab, plates[index].title)
+  expect_every_refusal_shown(tab, :plate(index))
+}
+
+// street.tests has the rest, by a quicker measure.
+test "nor does a refusal on the first few new streets" {
+  set_time_limit(480s)
+  folio = Folio.street(each(Grade.all), each(1..=3))
+  expect_every_refusal_shown(open_tab("/?street={folio.key()}"), folio)
+}
+
+fn expect_every_refusal_shown(tab: BrowserTab, folio: Folio) {
   tab.resize(390, 800)
-  turn_to(tab, plate.title)
-  for (procession, direction) in every_refusal(plate.puzzle.opening) {
+  for (procession, direction) in every_refusal(folio.open().puzzle.opening) {
     route = json.encode(procession.route().map(way => Text(way.name)))
-    tab.store(:local, "low-wires", `{"routes":{"` + plate.numeral + `":` + route + "}}")
+    tab.store(:local, "low-wires", `{"routes":{"` + folio.key() + `":` + route + "}}")
     lead(tab, direction.name[..1])
     blamed = procession.too_tall(direction)
     expect tab.texts(css(".sketch")).sorted()
@@ -183,10 +196,13 @@ test "no refusal on any plate hides a dancer, a height or the road, or faces the
 
     // Each dancer takes the leader's steps, a beat after the one in front.
     ways = procession.route() + [direction]
+    start = procession.level.start
+    came_from_the_east = start[0] == start[start.size - 1].toward(:west, squares: start.size - 1)
     for place, dancer in procession.level.troupe {
       if not blamed.any(stance => stance.dancer == dancer) { continue }
       across = ways[..max(ways.size - place, 0)].last_where(way => way is :east | :west)
-      expect faces_west(tab, dancer.name) == (across == Direction.west)
+      expect faces_west(tab, dancer.name)
+        == if across is none { came_from_the_east } else { across == Direction.west }
     }
   }
 }

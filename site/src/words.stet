@@ -32,7 +32,11 @@ pub fn commentary(attempt: Attempt, notice: Notice?, earliest_finish: Beat) -> T
   procession = attempt.procession
   if procession.has_arrived() {
     verdict = arrival(procession.beat(), earliest_finish)
-    return if notice is some(:no_such_street) { "{remark(procession, notice)} {verdict}" } else { verdict }
+    return if notice is some(:no_such_street) {
+      "{remark(procession, notice)} {verdict}"
+    } else {
+      verdict
+    }
   }
 
   dropped = attempt.dropped else return remark(procession, notice)

@@ -27,8 +27,8 @@ pub fn placements(troupe: [Dancer], trail: [Square], moment: F64) -> List<Placem
       dancer,
       at: here.mixed(next, share),
       facing: mix(
-        facing(trail, from),
-        facing(trail, min(from + 1, trail.size - 1)),
+        facing(trail, from, troupe.size),
+        facing(trail, min(from + 1, trail.size - 1), troupe.size),
         eased(eased(share)),
       ),
       posture: between(dancer.pose_on(beat), dancer.pose_on(beat + 1), share),
@@ -47,13 +47,14 @@ fn between(from: Pose, to: Pose, share: F64) -> Posture {
   Posture.of(from).mixed(Posture.of(to), eased(change)).striding(share)
 }
 
-// Dancers face the way that they last went across the picture.
-fn facing(trail: [Square], index: Int) -> F64 {
+// Dancers face the way that they last went across the picture. Until then they face east, unless
+// the whole file lined up heading west.
+fn facing(trail: [Square], index: Int, dancers: Int) -> F64 {
   for i in reverse 1..=index {
     if trail[i].column != trail[i - 1].column { return F64(trail[i].column - trail[i - 1].column) }
   }
 
-  1.0
+  if trail[dancers - 1] == trail[0].toward(:west, squares: dancers - 1) { -1.0 } else { 1.0 }
 }
 
 fn eased(share: F64) -> F64 { share * share * (3.0 - 2.0 * share) }
@@ -64,4 +65,9 @@ test "on a beat, each dancer is on their square and in their pose" {
   expect shown.map(placement => placement.at.x) == [128.0, 192.0]
   expect shown.map(placement => placement.posture) == [Posture.of(:bow), Posture.of(:tall)]
   expect shown.all(placement => placement.facing == -1.0)
+}
+
+test "a file that comes in from the east faces west from the start, to its last dancer" {
+  trail = List.filled_by(3, i => Square { column: 5 - i, row: 0 })
+  expect placements([:odile, :kwesi, :teo], trail, 1.0).all(placement => placement.facing == -1.0)
 }
