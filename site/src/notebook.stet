@@ -33,6 +33,19 @@ pub fn record(folio: Folio, procession: Procession) {
 }
 
 fn Notes.record(edit self, key: Str, procession: Procession) {
+  // Playing one street or plate never changes what's saved for another.
+  claim every other: Text {
+    if other != key {
+      @routes.get(other) == (old @routes).get(other)
+        and @best_beats.get(other) == (old @best_beats).get(other)
+    }
+  }
+
+  // A finish is never forgotten, or replaced by a slower one.
+  claim if (old @best_beats).get(key) is some(best) {
+    @best_beats.get(key) is some(now) and now <= best
+  }
+
   @routes[key] = procession.route().map(direction => Text(direction.name))
   if procession.has_arrived() {
     @best_beats[key] = min(procession.beat(), @best_beats.get(key) else procession.beat())

@@ -2,7 +2,11 @@
 import ./dancers { Pose }
 import ./grid { Direction, Square }
 import ./level { Level }
-import ./procession { Procession }
+import ./promises {
+  dips_under_another, has_fair_ending, has_fair_heights, is_of_grade, is_road_home, has_to_dip,
+  is_barred_without, two_wires_bar_the_way, keeps_within, leads_to_the_arch,
+  is_no_further_than_its_steps,
+}
 import ./puzzle { Puzzle }
 import ./wires { Wire, tenths }
 
@@ -16,6 +20,8 @@ pub table Grade | title: Str | fewest: Int | most: Int | soonest: Int | latest: 
 pub const least_delay = 4
 
 pub fn Grade.admits(self, puzzle: Puzzle) -> Bool {
+  claim if result { is_of_grade(puzzle, self) }
+
   level = puzzle.opening.level
   @has_file(level)
     and @soonest <= puzzle.solution.beat() <= @latest
@@ -31,6 +37,8 @@ fn Grade.has_file(self, level: Level) -> Bool {
 }
 
 fn has_plain_heights(level: Level) -> Bool {
+  claim if result { has_fair_heights(level) }
+
   level.tiles.all((square, tile) => {
     height = level.headroom(square) else return true
     not tile.is_street or is_plain(tenths(height))
@@ -44,6 +52,18 @@ fn is_plain(printed: Int) -> Bool {
 
 // Once the leader arrives, the others dance on through the arch, and no step is checked.
 fn has_clear_arch(level: Level) -> Bool {
+  claim if result { has_fair_ending(level) }
+
+  prove every road: List<Square> {
+    if leads_to_the_arch(level, road) {
+      every i in 0..road.size { road[i].distance_to(level.gate) <= road.size - 1 - i }
+    }
+  } by {
+    prove every i in 0..road.size { road[i].distance_to(level.gate) <= road.size - 1 - i } by {
+      is_no_further_than_its_steps(level, road, i)
+    }
+  }
+
   is_clear_before = level.tiles.all((square, tile) => {
     not tile.is_street
       or square.distance_to(level.gate) >= level.troupe.size - 1
@@ -58,12 +78,36 @@ fn has_clear_arch(level: Level) -> Bool {
 
 // In Grand, the other wires have to bar the way whichever one is taken down.
 fn Grade.bars_every_route(self, level: Level) -> Bool {
-  is_barred(level, spared: none)
-    and (self != :grand or every i in 0..level.wires.size { is_barred(level, spared: i) })
+  claim if result { has_to_dip(level, self) }
+
+  if not is_barred(level, spared: none) { return false }
+  if self != :grand { return true }
+  for i in 0..level.wires.size {
+    invariant every spared in 0..i { is_barred_without(level, spared) }
+
+    if not is_barred(level, spared: i) { return false }
+  }
+
+  proof two_wires_bar_the_way(level)
+  true
 }
 
 // Whether every route to the arch has to dip under a wire, other than the one that's spared.
-fn is_barred(level: Level, spared: Int?) -> Bool { not walked_tall(level, spared).has(level.gate) }
+fn is_barred(level: Level, spared: Int?) -> Bool {
+  claim if result { is_barred_without(level, spared) }
+
+  reached = walked_tall(level, spared)
+  if reached.has(level.gate) or not is_closed(level, reached, spared) { return false }
+  prove every road: List<Square> {
+    if is_road_home(level, road) { dips_under_another(level, road, spared) }
+  } by {
+    if not dips_under_another(level, road, spared) {
+      keeps_within(level, road, reached, spared, road.size - 1)
+    }
+  }
+
+  true
+}
 
 // The squares that the leader could walk to without dipping, but for under the spared wire.
 fn walked_tall(level: Level, spared: Int?) -> Set<Square> {
@@ -80,7 +124,17 @@ fn walked_tall(level: Level, spared: Int?) -> Set<Square> {
   reached
 }
 
-fn dips(level: Level, square: Square, spared: Int?) -> Bool {
+// The walk isn't trusted. This checks that it began with the leader, and left no way out untried.
+pub fn is_closed(level: Level, reached: Set<Square>, spared: Int?) -> Bool {
+  level.start.first() is some(leader) and reached.has(leader) and reached.all(square => {
+    Direction.all.all(way => {
+      next = square.toward(way)
+      not level.is_street(next) or dips(level, next, spared) or reached.has(next)
+    })
+  })
+}
+
+pub fn dips(level: Level, square: Square, spared: Int?) -> Bool {
   any i, wire in level.wires { i != spared and wire.is_low_over(square) }
 }
 

@@ -2,6 +2,7 @@
 import ../plates { Plate }
 import ../rules/grades { Grade }
 import ../rules/level { Level }
+import ../rules/promises { is_of_grade }
 import ../rules/puzzle { Puzzle }
 import ./brief { Brief }
 import ./captions
@@ -23,6 +24,8 @@ const patience = 100
 const repeats = [589, 678, 813, 858, 944, 2555, 2606, 2625]
 
 pub fn lay_out(grade: Grade, number: Number) -> Plate {
+  claim is_of_grade(result.puzzle, grade)
+
   serial = Int(grade) * last_number + number
   var dice = Dice(u32(if repeats.has(serial) { serial + 10_000 } else { serial }))
   loop {
