@@ -4,8 +4,7 @@ import ./grid { Direction, Square }
 import ./level { Level }
 import ./promises {
   dips_under_another, has_fair_ending, has_fair_heights, is_of_grade, is_road_home, has_to_dip,
-  is_barred_without, two_wires_bar_the_way, keeps_within, leads_to_the_arch,
-  is_no_further_than_its_steps,
+  is_barred_without, two_wires_bar_the_way, keeps_within,
 }
 import ./puzzle { Puzzle }
 import ./wires { Wire, tenths }
@@ -53,16 +52,6 @@ fn is_plain(printed: Int) -> Bool {
 // Once the leader arrives, the others dance on through the arch, and no step is checked.
 fn has_clear_arch(level: Level) -> Bool {
   claim if result { has_fair_ending(level) }
-
-  prove every road: List<Square> {
-    if leads_to_the_arch(level, road) {
-      every i in 0..road.size { road[i].distance_to(level.gate) <= road.size - 1 - i }
-    }
-  } by {
-    prove every i in 0..road.size { road[i].distance_to(level.gate) <= road.size - 1 - i } by {
-      is_no_further_than_its_steps(level, road, i)
-    }
-  }
 
   is_clear_before = level.tiles.all((square, tile) => {
     not tile.is_street

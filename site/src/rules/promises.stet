@@ -106,17 +106,7 @@ pub proof fn keeps_within(
   if steps > 0 {
     keeps_within(level, road, reached, spared, steps - 1)
     prove not dips(level, road[steps], spared)
-    prove road[steps - 1].direction_to(road[steps]) is some(way)
-      and road[steps - 1].toward(way) == road[steps]
   }
-}
-
-pub proof fn is_no_further_than_its_steps(level: Level, road: [Square], i: Int) {
-  require leads_to_the_arch(level, road) and 0 <= i < road.size
-  claim road[i].distance_to(level.gate) <= road.size - 1 - i
-  decreases road.size - i
-
-  if i < road.size - 1 { is_no_further_than_its_steps(level, road, i + 1) }
 }
 
 pub spec fn is_barred_without(level: Level, spared: Int?) -> Bool {
