@@ -11,7 +11,7 @@ const types = { ".html": "text/html", ".css": "text/css", ".js": "text/javascrip
 
 async function serveSite() {
   const server = createServer(async (request, response) => {
-    const path = request.url === "/" ? "index.html" : request.url;
+    const path = request.url.split("?")[0].slice(1) || "index.html";
     const body = await readFile(join(process.env.SITE, path)).catch(() => null);
     response.writeHead(body ? 200 : 404, { "content-type": types[extname(path)] ?? "text/plain" });
     response.end(body);
@@ -54,8 +54,8 @@ export async function withPage(use) {
     const evaluate = async (expression) =>
       (await send("Runtime.evaluate", { expression, awaitPromise: true, returnByValue: true })).result.value;
     const text = (selector) => evaluate(`document.querySelector("${selector}")?.textContent`);
-    const load = async () => {
-      await send("Page.navigate", { url: `http://127.0.0.1:${server.address().port}/` });
+    const load = async (query = "") => {
+      await send("Page.navigate", { url: `http://127.0.0.1:${server.address().port}/${query}` });
       while (!(await text(".beat b")));
     };
 
@@ -67,8 +67,19 @@ export async function withPage(use) {
       await load();
     };
 
+    // How many milliseconds it is from running this code to the next frame.
+    const time = (code) =>
+      evaluate(`(async () => {
+        const start = performance.now();
+        ${code};
+        await new Promise(requestAnimationFrame);
+        return performance.now() - start;
+      })()`);
+    const timeKey = (key) =>
+      time(`document.querySelector("main").dispatchEvent(new KeyboardEvent("keydown", { key: "${key}", bubbles: true }))`);
+
     await load();
-    await use({ send, evaluate, text, open });
+    await use({ send, evaluate, text, load, open, time, timeKey });
   } finally {
     browser.stdio[3].end();
     await once(browser, "exit");

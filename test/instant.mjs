@@ -21,13 +21,7 @@ await withPage(async (page) => {
     let least = Infinity;
     for (let tries = 0; tries < 3; tries++) {
       await page.open(numeral, route.slice(0, -1));
-      const time = await page.evaluate(`(async () => {
-        const start = performance.now();
-        const press = new KeyboardEvent("keydown", { key: "${arrows[route.at(-1)]}", bubbles: true });
-        document.querySelector("main").dispatchEvent(press);
-        await new Promise(requestAnimationFrame);
-        return performance.now() - start;
-      })()`);
+      const time = await page.timeKey(arrows[route.at(-1)]);
       assert.equal(await page.text(".beat b"), `${route.length + 1}`);
       least = Math.min(least, time);
     }

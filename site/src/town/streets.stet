@@ -1,4 +1,6 @@
 // A grade and a number seed the dice, and plans are tried until one makes a street of that grade.
+// Players have routes saved on these streets, so nothing in this folder can change what it lays
+// out, even by throwing the dice once more. editions.tests notices if it does.
 import ../plates { Plate }
 import ../rules/grades { Grade }
 import ../rules/level { Level }
@@ -20,14 +22,15 @@ pub type Number = Int where 1 <= it <= last_number
 const patience = 100
 
 // A street can't look at the others in the time that it has to open. So these serials, whose first
-// seeds give the same roads as an earlier street's, are listed here and get second ones.
-const repeats = [589, 678, 813, 858, 944, 2555, 2606, 2625]
+// seeds give the same roads as an earlier street's, are listed here and get second ones. So does
+// the last, whose first took twice as long as any other to lay out.
+const reseeded = [589, 678, 813, 858, 944, 2555, 2606, 2625, 2944]
 
 pub fn lay_out(grade: Grade, number: Number) -> Plate {
   claim is_of_grade(result.puzzle, grade)
 
   serial = Int(grade) * last_number + number
-  var dice = Dice(u32(if repeats.has(serial) { serial + 10_000 } else { serial }))
+  var dice = Dice(u32(if reseeded.has(serial) { serial + 10_000 } else { serial }))
   loop {
     brief = Brief(grade, serial, edit dice)
     for _ in 0..patience {

@@ -1,0 +1,32 @@
+#!/usr/bin/env node
+// Opens all 2,997 new streets in Chromium, and times that and their first few steps. Run it as:
+//   stet build && SITE=site/tmp/site slow/every-street.mjs
+import assert from "node:assert/strict";
+import { withPage } from "../test/chromium.mjs";
+
+const arrows = { north: "ArrowUp", east: "ArrowRight", south: "ArrowDown", west: "ArrowLeft" };
+const [openings, steps] = [[], []];
+
+async function dance(grade) {
+  await withPage(async (page) => {
+    await page.load(`?street=${grade.toLowerCase()}-2`);
+    for (let number = 1; number <= 999; number++) {
+      const [street, button] = [`${grade} ${number}`, number === 1 ? "Previous" : "Next"];
+      openings.push([await page.time(`document.querySelector('[aria-label="${button} plate"]').click()`), street]);
+      assert.equal(await page.text(".numeral"), `${street}. `);
+      for (let beat = 2; beat <= 4; beat++) {
+        await page.timeKey("h");
+        const [, way] = (await page.text(".controls [role=status]")).match(/^Go (\w+)/);
+        steps.push([await page.timeKey(arrows[way]), street]);
+        assert.equal(await page.text(".beat b"), `${beat}`);
+      }
+    }
+  });
+}
+
+for (const grade of ["Gentle", "Lively", "Grand"]) await dance(grade);
+for (const [what, times, limit] of [["openings", openings, 1000], ["steps", steps, 200]]) {
+  times.sort(([one], [other]) => other - one);
+  console.log(`The slowest ${what}:`, times.slice(0, 12).map(([time, street]) => `${street}, ${time.toFixed(0)} ms`));
+  assert.ok(times[0][0] < limit);
+}

@@ -1,0 +1,48 @@
+#!/usr/bin/env node
+// These are the streets that slow/every-street.mjs finds slowest to open, and slowest to step on.
+// A step is timed for a player who has finished every street, since it saves all of that.
+import assert from "node:assert/strict";
+import { withPage } from "./chromium.mjs";
+
+const streets = ["grand-821", "grand-110", "grand-759", "grand-770", "grand-148", "lively-959"];
+const arrows = { north: "ArrowUp", east: "ArrowRight", south: "ArrowDown", west: "ArrowLeft" };
+
+const finishAllBut = (street) => `{
+  const notes = { routes: {}, best_beats: {} };
+  for (const [grade, beats] of [["gentle", 18], ["lively", 28], ["grand", 42]]) {
+    for (let number = 1; number <= 999; number++) {
+      notes.routes[grade + "-" + number] = Array(beats - 1).fill("north");
+      notes.best_beats[grade + "-" + number] = beats;
+    }
+  }
+  delete notes.routes["${street}"];
+  localStorage.setItem("low-wires", JSON.stringify(notes));
+}`;
+
+await withPage(async (page) => {
+  async function visit(street) {
+    await page.load(`?street=${street}`);
+    while ((await page.text(".numeral"))?.toLowerCase() !== `${street.replace("-", " ")}. `);
+  }
+
+  for (const street of streets) {
+    // A busy machine can only add to a time, so the least of a few is the one that counts.
+    let [opening, step] = [Infinity, Infinity];
+    for (let tries = 0; tries < 3; tries++) {
+      await page.evaluate("localStorage.clear()");
+      await visit(street);
+      opening = Math.min(opening, await page.evaluate("new Promise(requestAnimationFrame).then(() => performance.now())"));
+
+      await page.evaluate(finishAllBut(street));
+      await visit(street);
+      await page.timeKey("h");
+      const [, way] = (await page.text(".controls [role=status]")).match(/^Go (\w+)/);
+      step = Math.min(step, await page.timeKey(arrows[way]));
+      assert.equal(await page.text(".beat b"), "2");
+    }
+
+    const report = `${street} opened from its address in ${opening.toFixed(0)} ms, and a step took ${step.toFixed(0)} ms.`;
+    console.log(report);
+    assert.ok(opening < 1000 && step < 200, report);
+  }
+});
