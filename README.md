@@ -1,6 +1,6 @@
 # Low Wires, Tall Dancers
 
-A quiet puzzle in twelve field guide plates. Lead a file of Carnival stilt dancers to the flowered arch, by a route on which each one's own bow falls beneath every low wire. It's written in Stet, whose pages are experimental, and has been tried only in Chromium.
+A quiet puzzle in twelve field guide plates, and 2,997 streets that it lays out itself. Lead a file of Carnival stilt dancers to the flowered arch, by a route on which each one's own bow falls beneath every low wire. It's written in Stet, whose pages are experimental, and has been tried only in Chromium.
 
     stet run --watch    # serves it locally, and needs Node 22.15 or later
     stet test           # runs the tests, and `stet prove` proves the claims
@@ -51,7 +51,7 @@ These must always hold:
 
 ## What's proved
 
-These hold for any street and troupe. They say nothing about a call that panics, as one would if a number overflowed. They stop at rules/, so that the page calls those rules, and shows their answers, is only tested.
+These hold for any street and troupe. They say nothing about a call that panics, as one would if a number overflowed. They stop at rules/, laying out a street and recording a move, so that the page calls those rules, and shows their answers, is only tested.
 
 - A file lines up on its level's starting squares, on beat 1, exactly when those are in single file, in the street and clear of the wires.
 - Until the arch, every street square beside the leader is offered, but the one straight back, and nothing else is. Bridges and the arch count as street.
@@ -65,33 +65,47 @@ These hold for any street and troupe. They say nothing about a call that panics,
 - A wire is at full height at its poles, and never rises toward its middle. Over a middle square, it's lower by its whole sag.
 - A square's height is its lowest wire's, and the pose that it calls for is the tallest that passes.
 - A puzzle keeps the level that it was made from, and holds a lawful procession from that level's starting squares to its arch.
+- Recording a move under one key changes no other key's route or finish, and never forgets a finish or replaces it with a slower one. That each plate and street has its own key is tested, for all of them.
 
 ## What's checked on every call
 
 The solver's search isn't proved. Each time a puzzle is made, its answer is checked to have reached the arch, and a plate with no answer stops the build.
 
+Nor is the laying out of streets. Plans are tried until one passes its grade's check, each time that a street is opened. That check is proved to pass only a street of which all this is true:
+
+- It has the table's number of dancers, with nobody twice, and a lawful solution that ends within the table's beats.
+- Every route along its roads passes a square that needs a bow or a sweep, and in Grand does so under two different wires.
+- By any route, no low wire is ahead of a dancer when the leader arrives, or over the square just past the arch.
+- No height over a road rounds to 4.0 m, 3.2 m, or 2.4 m or less.
+
+The check also asks for the four beats' delay. That, and that the solution is the earliest, rest on the solver, and are only tested.
+
 ## What's only tested
 
+- That every number of every grade gives a street. All 2,997 are laid out, and a separate model measures each one's earliest finish, its finish with no wires, and the rest of the rules above. Each is also checked for roads and a name of its own, its size, its poles and the truth of its note.
+- That the streets never change. town/editions.tests holds a fingerprint of each grade's streets, which native code and JavaScript both gave.
+- That a street opens within a second, and a step is instant. The slowest are timed in Chromium, and slow/every-street.mjs times them all, with three steps each. The slowest open from their addresses in about 0.4 s here, or 0.7 s for a player who has finished every street.
 - That the solver's route is the quickest. It's compared with trying every route on a small street, and with a separate solver's answers for the twelve plates.
 - The count's chart and words, and that its search ends. Its distances are also compared with trying every road, from random places on the twelve plates, and its longest searches are timed in Chromium.
 - Hints, reading the maps, which squares a wire runs over, and its exact heights between its poles and its middle.
 - That nobody still has a low wire ahead when the leader arrives, and that there's none beyond the arch.
-- That the picture agrees with the rules. Each costume is traced from the page in each of its poses, and is less than 1 cm above the stated height, or 20 cm below it. On every plate, a dancer's outline is under a wire just when they clear it. Between beats, it stays under the wires on every step that they allow, at 22 or more moments a step. That leaves out the width of the lines, and a wire that passes in front of a dancer or behind them.
-- Refusals: the words, sketches and margin, for a leader, a follower, a bow under a slack wire, and two or three dancers at once. For every place on the twelve plates where a step can be refused, that the sketches face the right way and cover no dancer, height or road, and that no dancer or arrow covers a height.
-- The parade. On Plates I, III, VII and XII, which have all six dancers, each one's place and pose are followed frame by frame, through the arch and off the street. Three of those routes aren't the solver's. On every plate, each dancer is in the arch in turn.
-- That the street and its controls fit together, the heights on the road are large enough to read, and Undo and Start over stay put, in windows of twelve shapes.
+- That the picture agrees with the rules. Each costume is traced from the page in each of its poses, and is less than 1 cm above the stated height, or 20 cm below it. On every plate, a dancer's outline is under a wire just when they clear it. Between beats, it stays under the wires on every step that they allow, at 22 or more moments a step. The same goes for every way in which a new street's road can cross a wire. That leaves out the width of the lines, and a wire that passes in front of a dancer or behind them.
+- Refusals: the words, sketches and margin, for a leader, a follower, a bow under a slack wire, and two or three dancers at once. For every place on the twelve plates where a step can be refused, that the sketches face the right way and cover no dancer, height or road, and that no dancer or arrow covers a height. That's measured on nine new streets too, and for every refusal on the rest, the room that each thing is given is checked.
+- The parade. On Plates I, III, VII and XII, which have all six dancers, each one's place and pose are followed frame by frame, through the arch and off the street. Three of those routes aren't the solver's. On every plate, and on nine new streets, each dancer goes through the arch in turn.
+- That the street and its controls fit together, the heights on the road are large enough to read, and Undo and Start over stay put, in windows of twelve shapes. Of the new streets, this tries the largest with the longest name and note.
 - The letter keys, as Chromium reports them from a dozen or so layouts.
-- The rest of the page: its controls, words, drawn positions and saving, in one tab or two.
+- The rest of the page: its controls, words, list, addresses, drawn positions and saving, in one tab or two.
 
 The rest of the artwork was checked by eye. Which notes are played is tested, but nobody has listened to them.
 
 ## The code
 
-In site/src, rules/ has the game and its claims, plates.stet has the levels, and art/ has the drawings. game.stet holds the state, motion.stet animates it, and notebook.stet saves it. The rest are the views and their words. test/ has two scripts that drive the built site in Chromium, for `stet test --scripts`.
+In site/src, rules/ has the game and its claims, plates.stet has the levels, town/ lays out the new streets, and art/ has the drawings. game.stet holds the state, motion.stet animates it, notebook.stet saves it, and address.stet names it. folio.stet says which plate or street is which. The rest are the views and their words. test/ has scripts that drive the built site in Chromium, for `stet test --scripts`, and slow/ has one that takes about eight minutes.
 
 The page uses Stet's look, icons, dialog and shortcuts. It leaves out these parts:
 
 - extra/undo, since a procession's trail is already its history, and undoing a step or Start over is proved.
 - extra/data_table, since the count is a diagram, with nothing to sort or select.
 - extra/zoomable, since the whole street has to be seen to plan a route, and it would take the arrow keys.
+- Combobox, since a street's number is typed, and there's no use in searching a list of 999 numbers.
 - Tabs, since the plates are chosen from pictures, and toasts and tooltips, since the commentary has to stay beside the street until the next move.
