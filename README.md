@@ -45,9 +45,27 @@ These must always hold:
 - Nobody is in a file twice. The first 30 of each grade have all six dancers, wires running both ways and a street that takes a sweep, and Grand's have a file of four.
 - A street is no larger than Plate XII. It has something to turn around, poles off the road, a name, and a note that's true of it.
 - *All plates* says how many of each grade are finished, offers the lowest that isn't, and takes a typed number. Spaces around it and zeros before it are ignored. Anything but the digits of a number from 1 to 999 gets "Choose a number from 1 to 999."
+- The list's Close button stays in view, however far the list is scrolled.
 - Previous and Next stay within the grade, or within the twelve plates. A finished street offers the next number, and a finished Plate XII or number 999 offers the list.
 - A street's address ends in, say, `?street=lively-40`, and a reload stays on it. A plate has the plain address, which opens whichever plate or street was last turned to, in any tab. Opening a street's address is turning to it, but reloading isn't. Turning adds nothing to the browser's history.
 - An address that names no such street opens what the plain one would, and says "There's no such street." until the next move or hint.
+
+## Another leader
+
+**A question for the owner.** With many leaders, no route gets the file to the arch. The spec says that every level is solved before it's offered, so those dancers aren't offered, and their studies say "Can't lead here". That leaves Plates I, II, VIII, IX and X, and 1,877 of the 2,997 streets, with only their usual leader. Is that what you want? More choice would take other orders of the file, or other streets.
+
+These must always hold:
+
+- Choosing a leader changes only the order of the file. Everyone keeps their own cycle, and the roads and wires stay as they are.
+- Dancing with another leader never changes the earliest finish with the usual one.
+- The program has solved a street with a leader before it offers that leader.
+
+On beat 1, a dancer's study has a button such as "Let Teo lead". That dancer takes the front square, and the others follow in the street's usual order. It's still beat 1, and the commentary says "Teo leads." until the next move or hint.
+
+- Once a step is taken, the buttons are disabled until it's beat 1 again. Start over and Undo keep the leader. A change of leader, in any tab, ends the offer of Undo after Start over.
+- The picture, the margin, the count, refusals, Hint and the parade go by the file as it stands, and a finish is compared with the earliest for that file. A grade's beats, and the four beats' delay, hold only for the usual file.
+- Each plate and street keeps its leader with its route, and tabs on it follow each other. The address names only the street. A save that names no leader, or one who can't lead there, opens with the usual one.
+- Only a finish with the usual leader counts in *All plates*.
 
 ## What's proved
 
