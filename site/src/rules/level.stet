@@ -57,6 +57,24 @@ fn locate(lines: [Str], symbol: u8) -> Square {
   panic("a map lacks its gate or a dancer")
 }
 
+// The same street with this dancer in front, or none if they aren't in its troupe.
+pub fn Level.led_by(self, leader: Dancer) -> Level? {
+  claim (result is not none) == @troupe.has(leader)
+  claim if result is some(led) { is_led_by(led, self, leader) }
+
+  place = try @troupe.find(leader)
+  Level { ..self, troupe: [leader] + @troupe[..place] + @troupe[place + 1..] }
+}
+
+// The leader is in front and the others are in their usual order. Nobody has joined or left, and
+// nothing but the file has changed.
+pub spec fn is_led_by(led: Level, usual: Level, leader: Dancer) -> Bool {
+  led.troupe[0] == leader
+    and led.troupe.filter(it => it != leader) == usual.troupe.filter(it => it != leader)
+    and is_permutation(led.troupe, usual.troupe)
+    and identical(led, Level { ..usual, troupe: led.troupe })
+}
+
 pub fn Level.is_street(self, square: Square) -> Bool {
   claim result == (@tiles.get(square) is some(:street | :bridge | :gate))
 

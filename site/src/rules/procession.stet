@@ -63,6 +63,8 @@ pub fn Procession.line_up(take level: Frozen<Level>) -> Procession? {
 
 pub fn Procession.beat(self) -> Beat { @trail.size - @level.troupe.size + 1 }
 
+pub fn Procession.leader(self) -> Dancer { @level.troupe[0] }
+
 // The leader's place in the file is zero.
 pub fn Procession.square_of(self, place: Int) -> Square { @trail[@trail.size - 1 - place] }
 

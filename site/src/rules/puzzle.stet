@@ -1,4 +1,5 @@
-import ./level { Level }
+import ./dancers { Dancer }
+import ./level { Level, is_led_by }
 import ./procession { Procession }
 import ./solver
 
@@ -24,6 +25,28 @@ pub fn Puzzle.of(take level: Level) -> Puzzle? {
   if not solution.has_arrived() or solution.level != opening.level { return none }
   if solution.trail[..opening.trail.size] != opening.trail { return none }
   Puzzle { opening, solution }
+}
+
+// Another leader changes the whole count, and often leaves no way through. Then there's no puzzle.
+pub fn Puzzle.led_by(self, leader: Dancer) -> Puzzle? {
+  claim if leader == @opening.leader() { identical(result, some(self)) }
+  claim if result is some(led) { is_led_by(led.opening.level, @opening.level, leader) }
+
+  if leader == @opening.leader() { return self }
+  Puzzle.of(try @opening.level.led_by(leader))
+}
+
+// The puzzle behind each dancer who can lead it.
+pub fn Puzzle.by_leader(self) -> Map<Dancer, Puzzle> {
+  claim result.has(@opening.leader())
+  claim every leader, led in result { is_led_by(led.opening.level, @opening.level, leader) }
+
+  var puzzles = Map<Dancer, Puzzle>()
+  for dancer in @opening.level.troupe {
+    if @led_by(dancer) is some(led) { puzzles[dancer] = led }
+  }
+
+  puzzles
 }
 
 expect Puzzle.of(Level("21..G", [], [:odile, :kwesi]))?.solution.beat() == 4

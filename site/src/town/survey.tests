@@ -43,11 +43,13 @@ pub fn roads_beside(level: Level, square: Square) -> List<Square> {
     .filter(next => level.tiles.get(next) is some(:street | :bridge | :gate))
 }
 
-// Moves every file that there could be, a beat at a time, up to beat 60.
+// Moves every file that there could be, a beat at a time, until none has anything new to try. The
+// dances all repeat after 60 beats.
 pub fn earliest_finish(level: Level, wires: [Wire]) -> Int? {
   overhead = heights(wires)
-  var files = Set.of([level.start])
-  for beat in 2..=60 {
+  var files = Set.of([level.start]), tried = Set<(List<Square>, Int)>(), beat = 1
+  while not files.is_empty() {
+    beat += 1
     tall = level.troupe.map(dancer => height_on(dancer, beat))
     var moved = Set<List<Square>>()
     for file in files {
@@ -56,7 +58,7 @@ pub fn earliest_finish(level: Level, wires: [Wire]) -> Int? {
         is_clear = every i, square in next { tall[i] < (overhead.get(square) else 999) }
         if ahead == file[1] or not is_clear { continue }
         if ahead == level.gate { return beat }
-        _ = moved.add(next)
+        if tried.add((next, beat % 60)) { _ = moved.add(next) }
       }
     }
 
@@ -64,6 +66,14 @@ pub fn earliest_finish(level: Level, wires: [Wire]) -> Int? {
   }
 
   none
+}
+
+// Each dancer with whom in front the file can finish, with that file and its earliest finish.
+pub fn finishes_by_leader(level: Level) -> List<(Dancer, List<Dancer>, Int)> {
+  level.troupe.filter_map(leader => {
+    file = [leader] + level.troupe.filter(other => other != leader)
+    (leader, file, try earliest_finish(Level { ..level, troupe: file }, level.wires))
+  })
 }
 
 // The road squares within some steps of one, by routes that keep off the closed ones.
