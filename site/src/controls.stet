@@ -8,7 +8,7 @@ pub view Controls(on.ask_for_list) {
   <div class="controls">
     <p class="beat">"Beat " <b>"{game.shown_beat}"</b></p>
     <p role="status" class.refused={not game.too_tall.is_empty()}>
-      {words.commentary(game.attempt, game.notice, game.plate.puzzle.solution.beat())}
+      {words.commentary(game.attempt, game.notice, game.earliest_finish)}
     </p>
     <Actions on.ask_for_list={on.ask_for_list()}/>
     <Compass/>

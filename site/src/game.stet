@@ -5,6 +5,7 @@ import ./notebook
 import ./plates { plates }
 import ./rules/attempt { Attempt }
 import ./rules/grid { Direction }
+import ./rules/procession { Procession }
 import ./rules/solver
 import ./words { Notice }
 
@@ -13,7 +14,12 @@ pub var attempt = Attempt(plates[0].puzzle.opening)
 pub var notice: Notice? = none
 
 pub live plate = @folio.open()
+live puzzles = @plate.puzzle.by_leader()
 pub live procession = @attempt.procession
+
+pub live earliest_finish = @puzzles.get(@procession.leader())?.solution.beat()
+  else panic("only a file that has been solved is offered")
+
 pub live is_at_start = @procession.beat() == 1
 pub live can_undo = not @is_at_start or @attempt.dropped is not none
 
@@ -39,9 +45,16 @@ task begin {
 
 // A move saves the whole route, so a tab that had fallen behind would erase another's steps.
 task keep_up_with_other_tabs {
-  restart on notebook.route(@folio)
+  restart on notebook.route(@folio), notebook.leader(@folio)
 
-  if notebook.route(@folio) != @procession.route() { take_up_saved_route() }
+  is_same_file = saved_opening().leader() == @procession.leader()
+  if not is_same_file or notebook.route(@folio) != @procession.route() { take_up_saved_route() }
+}
+
+// A save may name no leader, or one who can't lead here. Then it's the usual one.
+fn saved_opening() -> Procession {
+  leader = notebook.leader(@folio) else return @plate.puzzle.opening
+  @puzzles.get(leader)?.opening else @plate.puzzle.opening
 }
 
 pub fn turn_to(wanted: Folio) {
@@ -56,7 +69,7 @@ fn open(wanted: Folio) {
 }
 
 fn take_up_saved_route() {
-  var saved = @plate.puzzle.opening
+  var saved = saved_opening()
   saved.follow(notebook.route(@folio))
   @attempt = Attempt(saved)
   @notice = none
@@ -94,6 +107,6 @@ pub fn ask_for_hint() {
 
 fn after_move() {
   @notice = none
-  notebook.record(@folio, @procession)
+  notebook.record(@folio, @procession, @plate.puzzle.opening.leader())
   motion.walk(@procession)
 }

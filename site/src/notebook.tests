@@ -2,7 +2,7 @@ import random
 import test_tabs { css, open_tab }
 import ./art/projection { center }
 import ./plates { plates }
-import ./playing { beat, drawn_at, lead, spot, status }
+import ./playing { beat, drawn_at, file, lead, spot, status }
 import ./rules/procession { Procession }
 
 with test_tabs
@@ -117,6 +117,35 @@ test "steps that couldn't be saved outlast another tab's save" {
   tab.set_storage_full(false)
   tab.store(:local, "low-wires", `{"bookmark":"II"}`)
   expect beat(tab) == 4
+}
+
+test "a browser that was saved before leaders could change opens with the usual one" {
+  tab = open_tab("/")
+  route = `"routes":{"III":["east","east","north","east"]}`
+  tab.store(:local, "low-wires", `{"bookmark":"III",` + route + `,"best_beats":{}}`)
+  tab.reload()
+  expect beat(tab) == 5 and file(tab) == "1. Odile, 2. Teo" and drawn_at(tab, "odile") == spot(4, 5)
+}
+
+test "a route is opened behind its leader, and stays with them" {
+  tab = open_tab("/")
+  saved = `{"bookmark":"III","routes":{"III":["east","east"]},"leaders":{"III":"teo"}}`
+  tab.store(:local, "low-wires", saved)
+  tab.reload()
+  lead(tab, "n")
+  tab.reload()
+  expect beat(tab) == 4 and file(tab) == "1. Teo, 2. Odile"
+  expect drawn_at(tab, "teo") == spot(3, 5) and drawn_at(tab, "odile") == spot(3, 6)
+}
+
+test "a saved leader who has no way through, or isn't in the file, gives way to the usual one" {
+  tab = open_tab("/")
+  tab.store(:local, "low-wires", `{"leaders":{"I":"` + each("kwesi", "teo", "nobody") + `"}}`)
+  if each(false, true) { tab.reload() }
+  expect file(tab) == "1. Odile, 2. Kwesi, 3. Marisol"
+  lead(tab, "eeeeeeennnwwn")
+  tab.click("All plates")
+  expect tab.texts(css(".standing"))[0] == "✦ Danced in 14, the fewest"
 }
 
 type Deed = lead_on | undo | start_over | turn_plate | reload

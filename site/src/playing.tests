@@ -55,5 +55,10 @@ pub fn turn_to_street(tab: BrowserTab, grade: Str, number: Int) {
 // Which plate or street is open, as in "Plate II" or "Lively 40".
 pub fn open_folio(tab: BrowserTab) -> Text { tab.texts(css(".numeral"))[0].cut('.').0 }
 
+// The margin's order, as in "1. Odile, 2. Teo".
+pub fn file(tab: BrowserTab) -> Text {
+  tab.texts(css(".study h3")).map(heading => Text(heading.cut(',').0)).join(", ")
+}
+
 // A route in the letters that `lead` takes.
 pub fn letters(route: [Direction]) -> Text { route.map(way => Text(way.name[..1])).join("") }
