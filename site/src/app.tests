@@ -175,6 +175,7 @@ test "the help gives each pose's height, and leaves the game as it was" {
   lead(tab, "e")
   tab.click("How to play")
   expect tab.texts(css(".preface text")) == ["tall, 4.0 m", "bow, 3.2 m", "sweep, 2.4 m"]
+  expect tab.has_text(css(".preface"), "On beat 1, you can let another dancer lead")
   tab.press("r")
   tab.click("Close")
   expect beat(tab) == 2 and tab.count(css(".preface")) == 0

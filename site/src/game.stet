@@ -4,6 +4,7 @@ import ./motion
 import ./notebook
 import ./plates { plates }
 import ./rules/attempt { Attempt }
+import ./rules/dancers { Dancer }
 import ./rules/grid { Direction }
 import ./rules/procession { Procession }
 import ./rules/solver
@@ -15,6 +16,7 @@ pub var notice: Notice? = none
 
 pub live plate = @folio.open()
 live puzzles = @plate.puzzle.by_leader()
+pub live usual_leader = @plate.puzzle.opening.leader()
 pub live procession = @attempt.procession
 
 pub live earliest_finish = @puzzles.get(@procession.leader())?.solution.beat()
@@ -101,12 +103,25 @@ pub fn start_over() {
   after_move()
 }
 
+pub fn can_lead(dancer: Dancer) -> Bool { @puzzles.has(dancer) }
+
+pub fn let_lead(dancer: Dancer) {
+  if not @attempt.change_leader(@puzzles.get(dancer) else return) { return }
+  save()
+  @notice = :new_leader
+  motion.jump_to(@procession)
+}
+
 pub fn ask_for_hint() {
   if solver.hint(@procession) is some(hint) { @notice = :hint(hint) }
 }
 
 fn after_move() {
   @notice = none
-  notebook.record(@folio, @procession, @plate.puzzle.opening.leader())
+  save()
   motion.walk(@procession)
+}
+
+fn save() {
+  notebook.record(@folio, @procession, @usual_leader)
 }

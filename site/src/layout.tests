@@ -131,3 +131,24 @@ test "in any window, a finished street's buttons and the list's grades fit" {
     expect not tab.overflows_horizontally(css(".contents"))
   }
 }
+
+test "in any window, the street and its controls still fit after a change of leader" {
+  set_time_limit(240s)
+  tab = open_tab("/?street=grand-875")
+  tab.click("Let Anselm lead")
+  for (width, height) in windows {
+    tab.resize(width, height)
+    expect bottom(tab, ".controls") - tab.bounding_box(css(".plate")).y <= F64(height)
+    expect not tab.overflows_horizontally(css("html"))
+    figures = tab.bounding_boxes(css(".portrait .figure, .cycle, .study h3, .study p"))
+    for caption in tab.bounding_boxes(css(".lead")) {
+      expect caption.height >= 24.0 and not figures.any(figure => figure.overlaps(caption))
+    }
+  }
+}
+
+test "on a laptop, four studies and their buttons fit beside the street" {
+  tab = open_tab("/?street=grand-623")
+  tab.resize(1366, 768)
+  expect tab.count(css(".lead button")) == 3 and bottom(tab, "aside") <= 768.0
+}

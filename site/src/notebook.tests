@@ -2,7 +2,7 @@ import random
 import test_tabs { css, open_tab }
 import ./art/projection { center }
 import ./plates { plates }
-import ./playing { beat, drawn_at, file, lead, spot, status }
+import ./playing { beat, drawn_at, file, lead, spot, status, turn_to }
 import ./rules/procession { Procession }
 
 with test_tabs
@@ -199,6 +199,58 @@ test "each plate has one route, whichever tab it's played in" {
       expect status(watched).contains("bring back") == (dropped[i] is not none)
       expect watched.attribute(css(".trail"), "points")
         == model[showing[i]].trail.map(square => center(square).text()).join(" ")
+    }
+  }
+}
+
+test "two tabs that keep changing the leader agree on the file, the route and the offer" {
+  set_time_limit(240s)
+  var dice = random.new(each(1, 2, 3))
+  tabs = [open_tab("/"), open_tab("/")]
+  for tab in tabs { turn_to(tab, "Two Fountains") }
+  files = [
+    ("Kwesi", "1. Kwesi, 2. Marisol, 3. Odile"),
+    ("Marisol", "1. Marisol, 2. Kwesi, 3. Odile"),
+    ("Odile", "1. Odile, 2. Kwesi, 3. Marisol"),
+  ]
+
+  // Plate XI begins with four steps east, under the open sky.
+  var leading = 0, steps = 0, dropped = [0, 0]
+  for _ in 0..40 {
+    which = dice.below(2)
+    tab = tabs[which]
+    match dice.below(6) {
+      0 => {
+        lead(tab, "e")
+        if steps < 4 { (steps, dropped) = (steps + 1, [0, 0]) }
+      }
+      1 => {
+        tab.press("z")
+        steps = if dropped[which] > 0 { dropped[which] } else { max(steps - 1, 0) }
+        dropped[which] = 0
+      }
+      2 => {
+        tab.press("r")
+        if steps > 0 { dropped[which] = steps }
+        steps = 0
+      }
+      3 => {
+        tab.reload()
+        dropped[which] = 0
+      }
+      else => {
+        asked = (leading + 1 + dice.below(2)) % 3
+        expect tab.is_disabled("Let {files[asked].0} lead") == (steps > 0)
+        if steps == 0 {
+          tab.click("Let {files[asked].0} lead")
+          (leading, dropped) = (asked, [0, 0])
+        }
+      }
+    }
+
+    for i, watched in tabs {
+      expect file(watched) == files[leading].1 and beat(watched) == steps + 1
+      expect status(watched).contains("bring back") == (dropped[i] > 0)
     }
   }
 }

@@ -36,6 +36,13 @@ const quartet = Dance {
   route: "neeseennnennneeee{"sswwnnee".repeat(3)}sswwsseesswswwswwnnnnnwnwwwwnn",
 }
 
+// On Plate V, Odile is usually in front.
+const swapped_pair = Dance {
+  title: "The Sea Fan’s Sweep",
+  file: [("marisol", 1, 5), ("odile", 1, 6)],
+  route: "neeeennneesseeee",
+}
+
 // A letter for each beat: tall, bow or sweep.
 table steps(name: Str) -> Str {
   "odile"   => "ttb"
@@ -138,6 +145,14 @@ test "every dancer keeps to the player's own route, in their own pose and at one
   tab = open_plate(dance)
   lead(tab, dance.route)
   expect_parade(tab, dance)
+}
+
+test "the parade goes by the file as it stands" {
+  set_time_limit(120s)
+  tab = open_plate(swapped_pair)
+  tab.click("Let Marisol lead")
+  lead(tab, swapped_pair.route)
+  expect_parade(tab, swapped_pair)
 }
 
 test "a way that was taken back is left out of the parade" {

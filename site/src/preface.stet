@@ -23,6 +23,11 @@ pub view Preface(on.close) {
       "The count, in the margin, says how long a road to a low wire has to be for everyone to pass. "
       "A step that anyone wouldn’t clear is simply not taken, and any step can be undone. So can starting over."
     </p>
+    <p>
+      "On beat 1, you can let another dancer lead, from their study in the margin. That changes the "
+      "whole count, so a dancer can lead only where the wires still leave a way through. "
+      "All plates counts only a finish with the usual leader."
+    </p>
     <shortcuts.Sheet class="keys" commands={keys.commands}/>
     <p class="thanks">
       "The band and its town are invented, in admiration of the moko jumbies of Caribbean Carnival."

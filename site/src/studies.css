@@ -2,6 +2,7 @@ ol { list-style: none; margin: 0; padding: 0 }
 li { margin: 0 }
 
 .studies { display: grid; gap: .5rem 1.5rem; grid-template-columns: repeat(auto-fill, minmax(min(18rem, 100%), 1fr)) }
+.studies:focus { outline: none }
 
 .study {
   display: grid;
@@ -20,7 +21,7 @@ h3 i { font-weight: 400 }
 p { margin: 0; font-size: .85rem; line-height: 1.25 }
 .craft { color: var(--faded-ink) }
 
-.portrait { grid-row: span 3; width: 100%; align-self: center }
+.portrait { grid-area: 1 / 1 / span 3; width: 100%; align-self: center }
 .backdrop { fill: var(--cloth); opacity: .13 }
 .road { stroke: var(--rule); stroke-width: .7 }
 
@@ -43,6 +44,16 @@ p { margin: 0; font-size: .85rem; line-height: 1.25 }
   border-color: var(--cloth);
   background: color-mix(in srgb, var(--cloth) 16%, transparent);
   color: var(--ink);
+}
+
+.lead { grid-column: 2; display: flex; align-items: center; min-height: 2.25rem; color: var(--faded-ink); font-size: .85rem; font-style: italic }
+.lead button { font-size: inherit; font-style: normal }
+
+/* Beside the street there's no height to spare, so the button is the portrait's caption. */
+@media (min-width: 62.01rem) {
+  .portrait { width: 74%; margin: 0 auto 1.9rem }
+  .lead { grid-area: 1 / 1 / span 3; align-self: end; justify-content: center; min-height: 1.9rem; font-size: .78rem; line-height: 1; text-align: center }
+  .lead button { width: 100%; min-height: 1.9rem; padding: 0 .1rem; line-height: 1; white-space: normal }
 }
 
 /* Four studies and the count only fit beside the street if the studies are brief. */

@@ -5,7 +5,8 @@ import ./game
 import ./rules/dancers { Beat, Dancer }
 
 pub view Studies() {
-  <ol class="studies" aria-label="The dancers, from the leader back">
+  // The button that makes a leader then goes away, and the list takes the focus from it.
+  <ol class="studies" tabindex="-1" aria-label="The dancers, from the leader back">
     for place, dancer in game.procession.level.troupe key dancer {
       <Study dancer={dancer} number={place + 1} beat={game.danced_beat}/>
     }
@@ -25,7 +26,22 @@ view Study(dancer: Dancer, number: Int, beat: Beat) {
     <h3>"{number}. {cast.name(dancer)}, " <i>"as the {cast.costume(dancer)}"</i></h3>
     <p>"{cast.dance(dancer)} " <span class="craft">{cast.craft(dancer)}</span></p>
     <StepCycle dancer={dancer} beat={beat}/>
+    <Lead dancer={dancer}/>
   </li>
+}
+
+view Lead(dancer: Dancer) {
+  <div class="lead">
+    if dancer == game.procession.leader() {
+      if dancer == game.usual_leader { "Leading, as usual" } else { "Leading" }
+    } else if game.can_lead(dancer) {
+      <button disabled={not game.is_at_start} on.click={game.let_lead(dancer)}>
+        "Let {cast.name(dancer)} lead"
+      </button>
+    } else {
+      "Can’t lead here"
+    }
+  </div>
 }
 
 view StepCycle(dancer: Dancer, beat: Beat) {

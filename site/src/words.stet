@@ -9,7 +9,7 @@ import ./rules/solver { Hint }
 import ./rules/wires
 
 // The answer to something that the player tried, which lasts until the next move.
-pub type Notice = refused(Direction) | closed(Direction) | hint(Hint) | no_such_street
+pub type Notice = refused(Direction) | closed(Direction) | hint(Hint) | new_leader | no_such_street
 
 // No line can break at this space.
 pub fn meters(centimeters: Int) -> Text {
@@ -51,6 +51,7 @@ fn remark(procession: Procession, notice: Notice?) -> Text {
     some(:hint(:go(direction, steps_left))) =>
       "Go {direction.name}. From here, the arch can be reached in {steps(steps_left)}."
     some(:hint(:undo(beats))) => "There’s no way through from here. Undo {steps(beats)}."
+    some(:new_leader) => "{cast.name(procession.leader())} leads."
     some(:no_such_street) => "There’s no such street."
     none => progress(procession)
   }
