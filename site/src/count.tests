@@ -112,3 +112,19 @@ test "on every beat of every solution, the count agrees with trying every road" 
     procession.undo()
   }
 }
+
+test "behind any other leader, the count agrees with trying every road" {
+  set_time_limit(120s)
+  usual = plates[each(0..plates.size)].puzzle
+  for leader, puzzle in usual.by_leader() {
+    if leader == usual.opening.leader() { continue }
+    var procession = copy puzzle.solution
+    for _ in 0..procession.beat() {
+      for needed in [Pose.bow, :sweep] {
+        expect roads.distances(procession, needed) == distances_by_every_road(procession, needed)
+      }
+
+      procession.undo()
+    }
+  }
+}

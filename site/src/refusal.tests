@@ -185,9 +185,12 @@ test "nor does a refusal on the first few new streets" {
 
 fn expect_every_refusal_shown(tab: BrowserTab, folio: Folio) {
   tab.resize(390, 800)
-  for (procession, direction) in every_refusal(folio.open().puzzle.opening) {
+  puzzles = folio.open().puzzle.by_leader().values()
+  for (procession, direction) in puzzles.flat_map(puzzle => every_refusal(puzzle.opening)) {
     route = json.encode(procession.route().map(way => Text(way.name)))
-    tab.store(:local, "low-wires", `{"routes":{"` + folio.key() + `":` + route + "}}")
+    routes = `"routes":{"` + folio.key() + `":` + route + "}"
+    leaders = `"leaders":{"` + folio.key() + `":"` + procession.leader().name + `"}`
+    tab.store(:local, "low-wires", "\{{routes},{leaders}}")
     lead(tab, direction.name[..1])
     blamed = procession.too_tall(direction)
     expect tab.texts(css(".sketch")).sorted()

@@ -19,17 +19,18 @@ test "every refusal on every new street has room for its sketches and heights" {
   set_time_limit(900s)
   grade = each(Grade.all)
   for number in 1..=999 {
-    opening = lay_out(grade, number).puzzle.opening
-    picture = frame(opening.level)
-    for (procession, refused) in every_refusal(opening) {
-      file = areas_of(
-        procession,
-        Direction.all.filter(way => procession.is_open(way) and way != refused),
-      )
-      shown = sketch_areas(procession, refused) + height_areas(opening.level, file)
-      for i, area in shown {
-        expect is_within(area, picture) and area.is_clear_of(shown[..i] + file)
-      }
+    for _, puzzle in lay_out(grade, number).puzzle.by_leader() { expect_room(puzzle.opening) }
+  }
+}
+
+fn expect_room(opening: Procession) {
+  picture = frame(opening.level)
+  for (procession, refused) in every_refusal(opening) {
+    file =
+      areas_of(procession, Direction.all.filter(way => procession.is_open(way) and way != refused))
+    shown = sketch_areas(procession, refused) + height_areas(opening.level, file)
+    for i, area in shown {
+      expect is_within(area, picture) and area.is_clear_of(shown[..i] + file)
     }
   }
 }
