@@ -1,4 +1,11 @@
-.contents { width: 58rem; max-width: calc(100vw - 1.5rem) }
+.contents { width: 58rem; max-width: calc(100vw - 1.5rem); padding-top: 0; scroll-padding-top: 4.5rem }
+
+/* The list opens scrolled to whatever is being danced, and Close has to stay in view. */
+.contents header { position: sticky; top: 0; margin-bottom: 0; padding-block: 1.5rem .6rem; background: var(--paper) }
+
+/* The header covers the top of the leaf's frame, so it draws that part again. */
+.contents header::before { content: ""; position: absolute; inset: calc(.6rem - 5px) 0 auto; border-top: 3px double var(--rule) }
+
 .entries { display: grid; grid-template-columns: repeat(auto-fill, minmax(min(12rem, 45%), 1fr)); gap: .5rem }
 
 .entry {

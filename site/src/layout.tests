@@ -1,4 +1,4 @@
-import test_tabs { BrowserTab, css, open_tab }
+import test_tabs { BoundingBox, BrowserTab, css, open_tab }
 import ./plates { plates }
 import ./playing { lead, letters, turn_to, turn_to_street }
 import ./town/streets { lay_out }
@@ -151,4 +151,44 @@ test "on a laptop, four studies and their buttons fit beside the street" {
   tab = open_tab("/?street=grand-623")
   tab.resize(1366, 768)
   expect tab.count(css(".lead button")) == 3 and bottom(tab, "aside") <= 768.0
+}
+
+fn is_within(inner: BoundingBox, outer: BoundingBox) -> Bool {
+  outer.y <= inner.y and inner.y + inner.height <= outer.y + outer.height
+}
+
+fn expect_in_sight_with_close(tab: BrowserTab, selector: Str) {
+  (list, part) = (tab.bounding_box(css(".contents")), tab.bounding_box(css(selector)))
+  expect is_within(tab.bounding_box("Close"), list) and is_within(part, list)
+  expect not part.overlaps(tab.bounding_box(css(".contents header")))
+}
+
+test "on a phone, the list opens from a new street with Close and its grade in sight" {
+  tab = open_tab("/?street=grand-420")
+  tab.resize(390, 800)
+  tab.click("All plates")
+  expect_in_sight_with_close(tab, ".grade.grand")
+}
+
+test "in any window, the list opens with Close in sight, and doesn't cover the focus" {
+  set_time_limit(240s)
+  tab = open_tab(each("/?street=gentle-1", "/?street=grand-420", "/"))
+  if tab.address() == "/" { turn_to(tab, "Last Lap") }
+  for (width, height) in windows {
+    tab.resize(width, height)
+    tab.click("All plates")
+    expect_in_sight_with_close(tab, ".contents :focus")
+    tab.click("Close")
+  }
+}
+
+test "going back up the list by keyboard never puts the focus under Close" {
+  set_time_limit(120s)
+  tab = open_tab("/?street=gentle-1")
+  tab.resize(390, 800)
+  tab.click("All plates")
+  for _ in plates {
+    tab.press("shift+tab")
+    expect_in_sight_with_close(tab, ".entry:focus .title")
+  }
 }
