@@ -1,11 +1,21 @@
 #!/usr/bin/env node
-// Opens all 2,997 new streets in Chromium, and times that and their first few steps. Run it as:
+// Opens all 2,997 new streets in Chromium, and times that and their first few steps behind
+// each leader. Run it as:
 //   stet build && SITE=site/tmp/site slow/every-street.mjs
 import assert from "node:assert/strict";
 import { withPage } from "../test/chromium.mjs";
 
 const arrows = { north: "ArrowUp", east: "ArrowRight", south: "ArrowDown", west: "ArrowLeft" };
-const [openings, steps] = [[], []];
+const [openings, changes, steps] = [[], [], []];
+
+async function takeThreeSteps(page, street) {
+  for (let beat = 2; beat <= 4; beat++) {
+    await page.timeKey("h");
+    const [, way] = (await page.text(".controls [role=status]")).match(/^Go (\w+)/);
+    steps.push([await page.timeKey(arrows[way]), street]);
+    assert.equal(await page.text(".beat b"), `${beat}`);
+  }
+}
 
 async function dance(grade) {
   await withPage(async (page) => {
@@ -14,18 +24,20 @@ async function dance(grade) {
       const [street, button] = [`${grade} ${number}`, number === 1 ? "Previous" : "Next"];
       openings.push([await page.time(`document.querySelector('[aria-label="${button} plate"]').click()`), street]);
       assert.equal(await page.text(".numeral"), `${street}. `);
-      for (let beat = 2; beat <= 4; beat++) {
-        await page.timeKey("h");
-        const [, way] = (await page.text(".controls [role=status]")).match(/^Go (\w+)/);
-        steps.push([await page.timeKey(arrows[way]), street]);
-        assert.equal(await page.text(".beat b"), `${beat}`);
+      await takeThreeSteps(page, street);
+      for (const label of await page.evaluate(`[...document.querySelectorAll(".lead button")].map((it) => it.textContent)`)) {
+        const leader = label.split(" ")[1];
+        await page.timeKey("r");
+        changes.push([await page.timeLeader(leader), street]);
+        assert.equal(await page.text(".controls [role=status]"), `${leader} leads.`);
+        await takeThreeSteps(page, `${street} behind ${leader}`);
       }
     }
   });
 }
 
 for (const grade of ["Gentle", "Lively", "Grand"]) await dance(grade);
-for (const [what, times, limit] of [["openings", openings, 1000], ["steps", steps, 200]]) {
+for (const [what, times, limit] of [["openings", openings, 1000], ["changes of leader", changes, 200], ["steps", steps, 200]]) {
   times.sort(([one], [other]) => other - one);
   console.log(`The slowest ${what}:`, times.slice(0, 12).map(([time, street]) => `${street}, ${time.toFixed(0)} ms`));
   assert.ok(times[0][0] < limit);

@@ -77,9 +77,10 @@ export async function withPage(use) {
       })()`);
     const timeKey = (key) =>
       time(`document.querySelector("main").dispatchEvent(new KeyboardEvent("keydown", { key: "${key}", bubbles: true }))`);
+    const timeLeader = (name) => time(`document.querySelector(".wears-${name.toLowerCase()} .lead button").click()`);
 
     await load();
-    await use({ send, evaluate, text, load, open, time, timeKey });
+    await use({ send, evaluate, text, load, open, time, timeKey, timeLeader });
   } finally {
     browser.stdio[3].end();
     await once(browser, "exit");
