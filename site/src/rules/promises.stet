@@ -1,7 +1,8 @@
 // What a new street promises a player, in the ticket's own figures. None of this runs.
+import ./dancers { Dancer }
 import ./grades { Grade, dips, is_closed }
 import ./grid { Direction, Square }
-import ./level { Level }
+import ./level { Level, is_led_by }
 import ./procession { Procession }
 import ./puzzle { Puzzle }
 import ./wires { Wire }
@@ -88,6 +89,14 @@ pub proof fn a_finished_dance_took_a_road_home(dance: Procession) {
   require dance.has_arrived()
   claim leads_to_the_arch(dance.level, dance.trail)
   claim is_road_home(dance.level, dance.trail[dance.level.troupe.size - 1..])
+}
+
+// Another leader can't make a street unfair, or open a way around its wires.
+pub proof fn any_leader_has_a_fair_street(led: Level, usual: Level, leader: Dancer, grade: Grade) {
+  require is_led_by(led, usual, leader)
+  claim if has_fair_heights(usual) { has_fair_heights(led) }
+  claim if has_fair_ending(usual) { has_fair_ending(led) }
+  claim if has_to_dip(usual, grade) { has_to_dip(led, grade) }
 }
 
 // A road that never dips can't leave a closed set of squares.
