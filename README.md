@@ -6,7 +6,7 @@ A quiet puzzle in twelve field guide plates, and 2,997 streets that it lays out 
     stet test           # runs the tests, and `stet prove` proves the claims
     stet release        # writes the site to site/dist
 
-Step with the arrow keys, the compass or the arrows on the road. Z undoes, R starts over and H gives a hint. On a layout with no Latin letters, so do the keys in their places. *The count*, in the margin, says how long a road to a low wire has to be for everyone to pass. Solve a plate, and the troupe dances your whole route through. The speaker button turns on a steel pan.
+Step with the arrow keys, the compass or the arrows on the road. Z undoes, R starts over and H gives a hint. On a layout with no Latin letters, so do the keys in their places. *The count*, in the margin, says how long a road to a low wire has to be for everyone to pass. On beat 1, you can let another dancer lead. Solve a plate, and the troupe dances your whole route through. The speaker button turns on a steel pan.
 
 ## The rules
 
@@ -14,7 +14,7 @@ Step with the arrow keys, the compass or the arrows on the road. Z undoes, R sta
 - Each dancer repeats a cycle of poses: tall (4.0 m), bow (3.2 m) or sweep (2.4 m). Every plate opens on beat 1.
 - A step is allowed exactly when every dancer would be lower than every wire over their new square. Heights count on the beat, at the middle of a square. A refused step sketches and names whoever wouldn't clear, above the street and facing the way that they'd go. A height that the file would hide is moved aside meanwhile.
 - Undo restores the beat along with the positions.
-- After Start over, Undo brings back the whole route with its beat, and the commentary says that it will. Further undos go a step at a time. The offer outlasts a hint, a step that isn't taken and a second Start over. It ends when a step is taken on that plate in any tab, or this tab turns to another plate or reloads.
+- After Start over, Undo brings back the whole route with its beat, and the commentary says that it will. Further undos go a step at a time. The offer outlasts a hint, a step that isn't taken and a second Start over. It ends when a step is taken or the leader is changed on that plate in any tab, or this tab turns to another plate or reloads.
 - The count names a distance only if exactly that many allowed steps can put the leader on a square with that mark, with every dancer in time to pass under it. It names the first two, however far off, or the only one, or says that no road reaches one in time. Its chart shows the timing alone, whatever the roads. Once the leader has arrived, it gives no advice on reaching wires.
 - Only Hint says outright that there's no way through.
 - A plate ends when the leader reaches the arch, which gives its number of beats. In the parade, each dancer then dances through in turn and leaves the street, while the page's beat stays at that number. At rest, a finished plate's street is empty.
@@ -62,6 +62,7 @@ These must always hold:
 
 On beat 1, a dancer's study has a button such as "Let Teo lead". That dancer takes the front square, and the others follow in the street's usual order. It's still beat 1, and the commentary says "Teo leads." until the next move or hint.
 
+- The leader's study says "Leading", or "Leading, as usual".
 - Once a step is taken, the buttons are disabled until it's beat 1 again. Start over and Undo keep the leader. A change of leader, in any tab, ends the offer of Undo after Start over.
 - The picture, the margin, the count, refusals, Hint and the parade go by the file as it stands, and a finish is compared with the earliest for that file. A grade's beats, and the four beats' delay, hold only for the usual file.
 - Each plate and street keeps its leader with its route, and tabs on it follow each other. The address names only the street. A save that names no leader, or one who can't lead there, opens with the usual one.
@@ -83,7 +84,10 @@ These hold for any street and troupe. They say nothing about a call that panics,
 - A wire is at full height at its poles, and never rises toward its middle. Over a middle square, it's lower by its whole sag.
 - A square's height is its lowest wire's, and the pose that it calls for is the tallest that passes.
 - A puzzle keeps the level that it was made from, and holds a lawful procession from that level's starting squares to its arch.
-- Recording a move under one key changes no other key's route or finish, and never forgets a finish or replaces it with a slower one. That each plate and street has its own key is tested, for all of them.
+- A puzzle that's offered behind a leader has that dancer in front, the same others in their usual order, and the same roads, wires, starting squares and arch. The usual leader is always offered, and gives the usual puzzle. A street that's fair, or has to be dipped under, is still so. That every other dancer with a way through is offered is only tested.
+- A change of leader is taken exactly when it's beat 1 and the leader is a different one. It leaves beat 1, with nothing to undo. A step, Undo and Start over never change the leader.
+- Recording a move keeps its leader, and changes no finish unless that's the leader who is given as the usual one. That the page gives the right one is only tested.
+- Recording a move under one key changes no other key's route, leader or finish, and never forgets a finish or replaces it with a slower one. That each plate and street has its own key is tested, for all of them.
 
 ## What's checked on every call
 
@@ -101,16 +105,17 @@ The check also asks for the four beats' delay. That, and that the solution is th
 ## What's only tested
 
 - That every number of every grade gives a street. All 2,997 are laid out, and a separate model measures each one's earliest finish, its finish with no wires, and the rest of the rules above. Each is also checked for roads and a name of its own, its size, its poles and the truth of its note.
+- Who can lead, and each file's earliest finish. The separate model tries every dancer in front, on every plate and street. The latest of those finishes is beat 212, behind Imani on Grand 363.
 - That the streets never change. town/editions.tests holds a fingerprint of each grade's streets, which native code and JavaScript both gave.
-- That a street opens within a second, and a step is instant. The slowest are timed in Chromium, and slow/every-street.mjs times them all, with three steps each. The slowest open from their addresses in about 0.4 s here, or 0.7 s for a player who has finished every street.
+- That a street opens within a second, and a step or a change of leader is instant. The slowest are timed in Chromium, and slow/every-street.mjs times them all, with three steps behind each leader. The slowest open from their addresses in about 0.4 s here, or 0.7 s for a player who has finished every street.
 - That the solver's route is the quickest. It's compared with trying every route on a small street, and with a separate solver's answers for the twelve plates.
-- The count's chart and words, and that its search ends. Its distances are also compared with trying every road, from random places on the twelve plates, and its longest searches are timed in Chromium.
+- The count's chart and words, and that its search ends. Its distances are also compared with trying every road, from random places on the twelve plates and along each leader's quickest route there, and its longest searches are timed in Chromium.
 - Hints, reading the maps, which squares a wire runs over, and its exact heights between its poles and its middle.
 - That nobody still has a low wire ahead when the leader arrives, and that there's none beyond the arch.
 - That the picture agrees with the rules. Each costume is traced from the page in each of its poses, and is less than 1 cm above the stated height, or 20 cm below it. On every plate, a dancer's outline is under a wire just when they clear it. Between beats, it stays under the wires on every step that they allow, at 22 or more moments a step. The same goes for every way in which a new street's road can cross a wire. That leaves out the width of the lines, and a wire that passes in front of a dancer or behind them.
-- Refusals: the words, sketches and margin, for a leader, a follower, a bow under a slack wire, and two or three dancers at once. For every place on the twelve plates where a step can be refused, that the sketches face the right way and cover no dancer, height or road, and that no dancer or arrow covers a height. That's measured on nine new streets too, and for every refusal on the rest, the room that each thing is given is checked.
-- The parade. On Plates I, III, VII and XII, which have all six dancers, each one's place and pose are followed frame by frame, through the arch and off the street. Three of those routes aren't the solver's. On every plate, and on nine new streets, each dancer goes through the arch in turn.
-- That the street and its controls fit together, the heights on the road are large enough to read, and Undo and Start over stay put, in windows of twelve shapes. Of the new streets, this tries the largest with the longest name and note.
+- Refusals: the words, sketches and margin, for a leader, a follower, a bow under a slack wire, and two or three dancers at once. For every place on the twelve plates where a step can be refused, that the sketches face the right way and cover no dancer, height or road, and that no dancer or arrow covers a height. That's measured on nine new streets too, and for every refusal on the rest, the room that each thing is given is checked. All of that is done behind every leader who's offered.
+- The parade. On Plates I, III, VII and XII, which have all six dancers, each one's place and pose are followed frame by frame, through the arch and off the street. Three of those routes aren't the solver's. Plate V is followed in the same way behind Marisol. On every plate, and on nine new streets, each dancer goes through the arch in turn.
+- That the street and its controls fit together, the heights on the road are large enough to read, and Undo and Start over stay put, in windows of twelve shapes. Of the new streets, this tries the largest with the longest name and note. The list opens with Close in sight in all twelve.
 - The letter keys, as Chromium reports them from a dozen or so layouts.
 - The rest of the page: its controls, words, list, addresses, drawn positions and saving, in one tab or two.
 
@@ -118,7 +123,7 @@ The rest of the artwork was checked by eye. Which notes are played is tested, bu
 
 ## The code
 
-In site/src, rules/ has the game and its claims, plates.stet has the levels, town/ lays out the new streets, and art/ has the drawings. game.stet holds the state, motion.stet animates it, notebook.stet saves it, and address.stet names it. folio.stet says which plate or street is which. The rest are the views and their words. test/ has scripts that drive the built site in Chromium, for `stet test --scripts`, and slow/ has one that takes about eight minutes.
+In site/src, rules/ has the game and its claims, plates.stet has the levels, town/ lays out the new streets, and art/ has the drawings. game.stet holds the state, motion.stet animates it, notebook.stet saves it, and address.stet names it. folio.stet says which plate or street is which. The rest are the views and their words. test/ has scripts that drive the built site in Chromium, for `stet test --scripts`, and slow/ has one that takes about fifteen minutes.
 
 The page uses Stet's look, icons, dialog and shortcuts. It leaves out these parts:
 
