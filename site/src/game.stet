@@ -122,6 +122,4 @@ fn after_move() {
   motion.walk(@procession)
 }
 
-fn save() {
-  notebook.record(@folio, @procession, @usual_leader)
-}
+fn save() { notebook.record(@folio, @procession, @usual_leader) }
