@@ -70,24 +70,26 @@ On beat 1, a dancer's study has a button such as "Let Teo lead". That dancer tak
 
 ## What's proved
 
-These hold for any street and troupe. They say nothing about a call that panics, as one would if a number overflowed. They stop at rules/, laying out a street and recording a move, so that the page calls those rules, and shows their answers, is only tested.
+These hold for any street and troupe. The proofs cover the game's rules, and not the page. It's only tested that the page asks the rules the right questions, shows their answers and keeps them in the browser. Nor does a proof cover a call that panics, as one would if a number overflowed.
 
 - A file lines up on its level's starting squares, on beat 1, exactly when those are in single file, in the street and clear of the wires.
 - Until the arch, every street square beside the leader is offered, but the one straight back, and nothing else is. Bridges and the arch count as street.
 - A step that's offered is taken exactly when every dancer would clear every wire. A refused one changes nothing, and the dancers who are blamed are just those who wouldn't clear.
-- Every procession set out from its level's start. Nobody in it has touched a wire on any beat so far, left the street or shared a square, the file has no gaps, and the leader hasn't gone past the arch.
+- From the start until the leader reaches the arch, nobody touches a wire on any beat, leaves the street or shares a square, and the file has no gaps. No step is taken past the arch. The followers' last steps, in the parade, come under the checks and tests below.
 - A step takes one beat, and a step followed by an undo leaves the procession exactly as it was.
 - Start over followed by Undo leaves the route, the positions and the beat exactly as they were. A second Start over, or a step that isn't taken, changes nothing, and a step that's taken ends the offer. What hints, other tabs, turning the plate and reloading do to it is only tested.
-- Following a procession's route from the start gives the same procession again. Any other route is followed up to its first step that isn't allowed, and no further. Keeping a route in the browser is only tested.
-- Every distance that the count's search gives can be danced: that many allowed steps put the leader on a square with that mark, and each dancer will be low enough on reaching it. It gives at most two, in order, and leaves one out only for two nearer ones. Putting them into words is only tested.
+- Following a procession's route from the start gives the same procession again. Any other route is followed up to its first step that isn't allowed, and no further.
+- Every distance that the count's search gives can be danced: that many allowed steps put the leader on a square with that mark, and each dancer will be low enough on reaching it. It gives at most two, in order, and leaves one out only for two nearer ones. That doesn't mean that the arch can be reached from there, and sometimes it can't.
 - All six dancers keep their cycles on every beat: Odile bows on every third, Kwesi on every fourth, and so on.
 - A wire is at full height at its poles, and never rises toward its middle. Over a middle square, it's lower by its whole sag.
 - A square's height is its lowest wire's, and the pose that it calls for is the tallest that passes.
-- A puzzle keeps the level that it was made from, and holds a lawful procession from that level's starting squares to its arch.
-- A puzzle that's offered behind a leader has that dancer in front, the same others in their usual order, and the same roads, wires, starting squares and arch. The usual leader is always offered, and gives the usual puzzle. A street that's fair, or has to be dipped under, is still so. That every other dancer with a way through is offered is only tested.
-- A change of leader is taken exactly when it's beat 1 and the leader is a different one. It leaves beat 1, with nothing to undo. A step, Undo and Start over never change the leader.
-- Recording a move keeps its leader, and changes no finish unless that's the leader who is given as the usual one. That the page gives the right one is only tested.
-- Recording a move under one key changes no other key's route, leader or finish, and never forgets a finish or replaces it with a slower one. That each plate and street has its own key is tested, for all of them.
+- Every puzzle comes with a route of allowed steps, from its own starting squares to its own arch.
+- Choosing a leader puts that dancer in front and the others in their usual order, with the same roads, wires, starting squares and arch. A fair street stays fair, and no way around its wires opens up.
+- The usual leader is always offered, and gives the usual puzzle. It's only tested that every other dancer who has a way through is offered.
+- A dancer who's offered can take the lead exactly when it's beat 1 and they aren't leading already. It's then still beat 1, with nothing to undo. A step, Undo and Start over never change the leader.
+- Saving a move saves who is leading. Behind anyone but the usual leader, it adds no finish and changes none.
+- Saving a move never removes an earlier finish, or replaces it with a slower one. It's only tested that the route and a new finish are saved, and with the right steps and beat.
+- Saving a move changes no route, leader or finish that's saved under another name. It's tested that every plate and street has a name of its own. This goes for one save at a time: if two tabs save at the same instant, one of the moves can be lost.
 
 ## What's checked on every call
 
