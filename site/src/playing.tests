@@ -1,6 +1,15 @@
-import test_tabs { BrowserTab, css, wait }
+import test_tabs { BrowserTab, css, open_blank_tab, wait }
 import ./rules/dancers { Pose }
 import ./rules/grid { Direction }
+
+pub fn open_touch_screen(width: Int, height: Int) -> BrowserTab {
+  tab = open_blank_tab()
+  tab.add_touch_screen()
+  tab.resize(width, height)
+  tab.visit("/")
+  tab.set_frame_rate(10)
+  tab
+}
 
 // Presses an arrow key for each of the letters n, e, s and w.
 pub fn lead(tab: BrowserTab, route: Str) {
