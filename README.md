@@ -13,6 +13,7 @@ Step with the arrow keys, the compass or the arrows on the road. Z undoes, R sta
 - The file moves one square a beat, along the streets. It can't wait, or turn straight back. Those aren't steps, so they aren't offered.
 - Each dancer repeats a cycle of poses: tall (4.0 m), bow (3.2 m) or sweep (2.4 m). Every plate opens on beat 1.
 - A step is allowed exactly when every dancer would be lower than every wire over their new square. Heights count on the beat, at the middle of a square. A refused step sketches and names whoever wouldn't clear, above the street and facing the way that they'd go. A height that the file would hide is moved aside meanwhile.
+- A step that every dancer would clear is taken, whether it's asked for by key, mouse or touch, and however quickly. The second half of a double tap that closes a dialog or turns the plate doesn't ask for one.
 - Undo restores the beat along with the positions.
 - After Start over, Undo brings back the whole route with its beat, and the commentary says that it will. Further undos go a step at a time. The offer outlasts a hint, a step that isn't taken and a second Start over. It ends when a step is taken or the leader is changed on that plate in any tab, or this tab turns to another plate or reloads.
 - The count names a distance only if exactly that many allowed steps can put the leader on a square with that mark, with every dancer in time to pass under it. It names the first two, however far off, or the only one, or says that no road reaches one in time. Its chart shows the timing alone, whatever the roads. Once the leader has arrived, it gives no advice on reaching wires.
@@ -118,6 +119,7 @@ The check also asks for the four beats' delay. That, and that the solution is th
 - Refusals: the words, sketches and margin, for a leader, a follower, a bow under a slack wire, and two or three dancers at once. For every place on the twelve plates where a step can be refused, that the sketches face the right way and cover no dancer, height or road, and that no dancer or arrow covers a height. That's measured on nine new streets too, and for every refusal on the rest, the room that each thing is given is checked. All of that is done behind every leader who's offered.
 - The parade. On Plates I, III, VII and XII, which have all six dancers, each one's place and pose are followed frame by frame, through the arch and off the street. Three of those routes aren't the solver's. Plate V is followed in the same way behind Marisol. On every plate, and on nine new streets, each dancer goes through the arch in turn.
 - That the street and its controls fit together, the heights on the road are large enough to read, and Undo and Start over stay put, in windows of twelve shapes. Of the new streets, this tries the largest with the longest name and note. The list opens with Close in sight in all twelve.
+- That no step is lost. Drawn walks on six plates ask for steps by key, mouse and touch, with pauses from none to 0.4 s. The touches are Chromium's emulated ones, and no real phone has been tried.
 - The letter keys, as Chromium reports them from a dozen or so layouts.
 - The rest of the page: its controls, words, list, addresses, drawn positions and saving, in one tab or two.
 

@@ -36,6 +36,12 @@ view Page() {
 view Navigation() {
   var shows_preface = false
 
+  task notice_dialogs {
+    run while @shows_preface or @shows_contents
+
+    game.look_away()
+  }
+
   <nav>
     <button class="ghost" on.click={@shows_preface = true}>"How to play"</button>
     <button

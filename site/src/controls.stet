@@ -41,6 +41,7 @@ view Compass() {
         class={direction.name}
         class.closed={not game.procession.is_open(direction)}
         aria-label="Step {direction.name}"
+        data-allow-double-press={game.allows_double_press}
         on.click={game.step(direction)}
       >
         <Icon name={icons.arrow_up}/>

@@ -14,6 +14,14 @@ pub var folio = Folio.plate(0)
 pub var attempt = Attempt(plates[0].puzzle.opening)
 pub var notice: Notice? = none
 
+// Whether the player has tried a step or gone back, since they turned here or opened a dialog.
+var is_under_way = false
+
+// Stet drops a press that comes just after one on another control in the same place, as a quick
+// turn does. The arrows opt out by this, but not while the press may be the second half of a double
+// tap on whatever brought the street into view.
+pub live allows_double_press = if @is_under_way { some("") } else { none }
+
 pub live plate = @folio.open()
 live puzzles = @plate.puzzle.by_leader()
 pub live usual_leader = @plate.puzzle.opening.leader()
@@ -66,6 +74,7 @@ pub fn turn_to(wanted: Folio) {
 
 fn open(wanted: Folio) {
   @folio = wanted
+  look_away()
   address.show(wanted)
   take_up_saved_route()
 }
@@ -78,7 +87,10 @@ fn take_up_saved_route() {
   motion.jump_to(@procession)
 }
 
+pub fn look_away() { @is_under_way = false }
+
 pub fn step(direction: Direction) {
+  @is_under_way = true
   if @procession.has_arrived() { return }
   if @attempt.step(direction) {
     after_move()
@@ -117,6 +129,7 @@ pub fn ask_for_hint() {
 }
 
 fn after_move() {
+  @is_under_way = true
   @notice = none
   save()
   motion.walk(@procession)

@@ -87,6 +87,7 @@ view NextSteps() {
       class="next {direction.name}"
       class.hinted={game.notice is some(:hint(:go(way, _))) and way == direction}
       role="presentation"
+      data-allow-double-press={game.allows_double_press}
       on.click={game.step(direction)}
     >
       <Patch class="target" square={square} size={0.94}/>

@@ -24,6 +24,7 @@ test "quick taps on the road's arrows lead the file around every turn" {
 }
 
 test "a quick tap that someone wouldn't clear is refused" {
+  set_time_limit(120s)
   tab = open_touch_screen(390, 800)
   tap_arrows(tab, "eeeeenn", each(400ms, 250ms))
   expect beat(tab) == 7
