@@ -1,6 +1,6 @@
-import test_tabs { BoundingBox, BrowserTab, css, open_tab }
+import test_tabs { BoundingBox, BrowserTab, css, open_tab, wait }
 import ./plates { plates }
-import ./playing { lead, letters, turn_to, turn_to_street }
+import ./playing { lead, letters, open_touch_screen, status, turn_to, turn_to_street }
 import ./town/streets { lay_out }
 
 with test_tabs
@@ -78,6 +78,40 @@ test "in any window, Undo and Start over stay put throughout a game" {
     expect [tab.bounding_box("Undo"), tab.bounding_box("Start over")] == places
     tab.press("r")
   }
+}
+
+const short_phones = [(375, 553), (360, 553), (360, 600)]
+
+fn expect_all_in_sight(tab: BrowserTab, height: Int) {
+  expect tab.bounding_box(css(".plate")).y == 0.0
+  for part in [".street", ".compass", ".actions", ".controls [role=status]"] {
+    expect bottom(tab, part) <= F64(height)
+  }
+}
+
+test "on a short phone, a refusal and a hint can be read without scrolling" {
+  set_time_limit(120s)
+  (width, height) = each(short_phones)
+  tab = open_touch_screen(width, height)
+  places = [tab.bounding_box("Undo"), tab.bounding_box("Start over")]
+  lead(tab, "eeeeenn")
+  expect status(tab).ends_with("on another beat.")
+  expect_all_in_sight(tab, height)
+  tab.tap("Hint")
+  expect status(tab) == "There’s no way through from here. Undo 1 step."
+  expect_all_in_sight(tab, height)
+  expect [tab.bounding_box("Undo"), tab.bounding_box("Start over")] == places
+}
+
+test "on a short phone, so can a hint on the largest streets" {
+  set_time_limit(120s)
+  (width, height) = each(short_phones)
+  tab = open_touch_screen(width, height)
+  if each(true, false) { turn_to(tab, "Last Lap") } else { turn_to_street(tab, "Grand", 155) }
+  wait(1s)  // Any sooner, this would be the second half of a double tap in the list.
+  tab.tap("Hint")
+  expect status(tab).starts_with("Go ")
+  expect_all_in_sight(tab, height)
 }
 
 // A line of 11-pixel type is this high.
