@@ -1,0 +1,73 @@
+#!/usr/bin/env node
+// In any upright window from 360 by 553 up, the street, the controls and three lines of commentary
+// are in sight together. This tries the corners of each layout, and windows drawn from between them.
+import assert from "node:assert/strict";
+import { withPage } from "./chromium.mjs";
+
+const windows = [[360, 553], [553, 553], [360, 720], [360, 721], [640, 640], [640, 721], [641, 641], [689, 689], [993, 993]];
+for (let i = 1; i <= 15; i++) {
+  const width = 360 + ((i * 89) % 330);
+  windows.push([width, Math.max(width, 553) + ((i * 53) % 250)]);
+}
+
+// Each game is the keys that lead to one commentary after another. H is Hint, and * is the rest of
+// the way, by hints. Plate X's refusal is the longest, and the Grand streets' headings are.
+const games = [
+  ["I", "", "eeeeenn", "H", "R", "*"],
+  ["X", "", "nnnnneesess"],
+  ["XII", "", "H"],
+  ["grand-155", "", "H"],
+  ["grand-875", "", "H"],
+  ["lively-998", "", "*"],
+];
+const keys = { n: "ArrowUp", e: "ArrowRight", s: "ArrowDown", w: "ArrowLeft", H: "h", R: "r" };
+
+function measure() {
+  const boxes = (selector) => [...document.querySelectorAll(selector)].map((it) => it.getBoundingClientRect());
+  const status = document.querySelector(".controls [role=status]");
+  const words = new Range();
+  words.selectNodeContents(status);
+  const lines = [...words.getClientRects()].slice(0, 3);
+  const parts = [...boxes("h1, nav button, h2, hgroup p, .street, .beat, .controls button"), ...lines];
+  return {
+    overflow: Math.max(...parts.flatMap((it) => [-it.top, -it.left, it.bottom - innerHeight, it.right - innerWidth])),
+    smallestHeight: Math.min(...boxes(".crossing text").map((it) => Math.round(it.height))),
+    smallestType: Math.min(...[...document.querySelectorAll("h1, h2, hgroup p"), status].map((it) => parseFloat(getComputedStyle(it).fontSize))),
+    covered: boxes(".controls [role=status]")[0].bottom - boxes("aside")[0].top,
+    buttons: boxes(".actions button").slice(0, 2).map((it) => [it.x, it.y].map(Math.round)),
+  };
+}
+
+await withPage(async (page) => {
+  const status = () => page.text(".controls [role=status]");
+  async function play(key) {
+    if (key !== "*") return page.timeKey(keys[key]);
+    while (!(await status()).startsWith("Everyone")) {
+      await play("H");
+      await play((await status()).match(/^Go (\w)/)[1]);
+    }
+  }
+
+  await page.send("Emulation.setEmulatedMedia", { features: [{ name: "prefers-reduced-motion", value: "reduce" }] });
+
+  // A touch screen's buttons are larger, and a mouse's scroll bar takes some of the width.
+  for (const mobile of [true, false]) {
+    await page.send("Emulation.setTouchEmulationEnabled", { enabled: mobile });
+    for (const [key, ...turns] of games) {
+      const places = [];
+      await page.open(key, "");
+      for (const turn of turns) {
+        for (const letter of turn) await play(letter);
+        for (const [i, [width, height]] of windows.entries()) {
+          await page.send("Emulation.setDeviceMetricsOverride", { width, height, deviceScaleFactor: 1, mobile });
+          const seen = await page.evaluate(`(${measure})()`);
+          const where = `at ${width} by ${height}, with a ${mobile ? "touch screen" : "mouse"}, on ${key} after "${turn}"`;
+          assert.ok(seen.overflow <= 0, `${Math.ceil(seen.overflow)} pixels are out of sight ${where}`);
+          assert.ok(seen.smallestHeight >= 12 && seen.smallestType >= 12, `Something is too small to read ${where}`);
+          assert.ok(width > 992 || seen.covered <= 0, `The commentary runs into the margin ${where}`);
+          assert.deepEqual(seen.buttons, (places[i] ??= seen.buttons), `Undo or Start over has moved ${where}`);
+        }
+      }
+    }
+  }
+});
