@@ -23,6 +23,8 @@ Step with the arrow keys, the compass or the arrows on the road. Z undoes, R sta
 
 All plates are open from the start. The browser keeps each plate's route and earliest finish. Tabs that show the same plate follow each other's moves. With reduced motion, dancers don't glide, and the parade plays only when it's asked for. A line never breaks inside a height.
 
+In an upright window from 360 by 553 up, the street, the controls and the first three lines of the commentary are in sight together, the heights can be read, and Undo and Start over stay put. On a short phone, the title, the note and the buttons are smaller for that.
+
 ## New streets
 
 The program lays out streets of its own, in three grades, each numbered from 1 to 999. They're played just as plates are, and each keeps its own route and earliest finish.
@@ -118,7 +120,7 @@ The check also asks for the four beats' delay. That, and that the solution is th
 - That the picture agrees with the rules. Each costume is traced from the page in each of its poses, and is less than 1 cm above the stated height, or 20 cm below it. On every plate, a dancer's outline is under a wire just when they clear it. Between beats, it stays under the wires on every step that they allow, at 22 or more moments a step. The same goes for every way in which a new street's road can cross a wire. That leaves out the width of the lines, and a wire that passes in front of a dancer or behind them.
 - Refusals: the words, sketches and margin, for a leader, a follower, a bow under a slack wire, and two or three dancers at once. For every place on the twelve plates where a step can be refused, that the sketches face the right way and cover no dancer, height or road, and that no dancer or arrow covers a height. That's measured on nine new streets too, and for every refusal on the rest, the room that each thing is given is checked. All of that is done behind every leader who's offered.
 - The parade. On Plates I, III, VII and XII, which have all six dancers, each one's place and pose are followed frame by frame, through the arch and off the street. Three of those routes aren't the solver's. Plate V is followed in the same way behind Marisol. On every plate, and on nine new streets, each dancer goes through the arch in turn.
-- That the street and its controls fit together, the heights on the road are large enough to read, and Undo and Start over stay put, in windows of twelve shapes. Of the new streets, this tries the largest with the longest name and note. The list opens with Close in sight in all twelve.
+- That the street and its controls fit together, the heights on the road are large enough to read, and Undo and Start over stay put, in windows of thirteen shapes. Of the new streets, this tries the largest with the longest name and note. The list opens with Close in sight in all thirteen. The commentary is measured on six plates and streets, in 24 upright windows, with a mouse and with a touch screen. All of that is in one typeface, and a wider one leaves the street less room.
 - That no step is lost. Drawn walks on six plates ask for steps by key, mouse and touch, with pauses from none to 0.4 s. The touches are Chromium's emulated ones, and no real phone has been tried.
 - The letter keys, as Chromium reports them from a dozen or so layouts.
 - The rest of the page: its controls, words, list, addresses, drawn positions and saving, in one tab or two.

@@ -22,7 +22,7 @@ const games = [
 ];
 const keys = { n: "ArrowUp", e: "ArrowRight", s: "ArrowDown", w: "ArrowLeft", H: "h", R: "r" };
 
-function measure() {
+function measure(width, height) {
   const boxes = (selector) => [...document.querySelectorAll(selector)].map((it) => it.getBoundingClientRect());
   const status = document.querySelector(".controls [role=status]");
   const words = new Range();
@@ -30,7 +30,7 @@ function measure() {
   const lines = [...words.getClientRects()].slice(0, 3);
   const parts = [...boxes("h1, nav button, h2, hgroup p, .street, .beat, .controls button"), ...lines];
   return {
-    overflow: Math.max(...parts.flatMap((it) => [-it.top, -it.left, it.bottom - innerHeight, it.right - innerWidth])),
+    overflow: Math.max(...parts.flatMap((it) => [-it.top, -it.left, it.bottom - height, it.right - width])),
     smallestHeight: Math.min(...boxes(".crossing text").map((it) => Math.round(it.height))),
     smallestType: Math.min(...[...document.querySelectorAll("h1, h2, hgroup p"), status].map((it) => parseFloat(getComputedStyle(it).fontSize))),
     covered: boxes(".controls [role=status]")[0].bottom - boxes("aside")[0].top,
@@ -60,7 +60,7 @@ await withPage(async (page) => {
         for (const letter of turn) await play(letter);
         for (const [i, [width, height]] of windows.entries()) {
           await page.send("Emulation.setDeviceMetricsOverride", { width, height, deviceScaleFactor: 1, mobile });
-          const seen = await page.evaluate(`(${measure})()`);
+          const seen = await page.evaluate(`(${measure})(${width}, ${height})`);
           const where = `at ${width} by ${height}, with a ${mobile ? "touch screen" : "mouse"}, on ${key} after "${turn}"`;
           assert.ok(seen.overflow <= 0, `${Math.ceil(seen.overflow)} pixels are out of sight ${where}`);
           assert.ok(seen.smallestHeight >= 12 && seen.smallestType >= 12, `Something is too small to read ${where}`);

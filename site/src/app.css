@@ -33,6 +33,7 @@ nav { display: flex; flex-wrap: wrap; justify-content: center; gap: 0; margin-le
   padding: .7rem 1.25rem 0 0;
 }
 
+.picture { display: contents }
 hgroup { display: block; text-align: center }
 h2 { margin: 0; font-size: 1.6rem; font-style: italic; font-weight: 400; letter-spacing: 0 }
 .numeral { color: var(--madder); font-style: normal; font-variant: small-caps }
@@ -57,9 +58,29 @@ aside {
   aside { padding: .6rem 0 0; border-top: 1px solid var(--rule); border-left: 0 }
 }
 
-/* The controls are stacked here, and have to leave room for the street. */
+/* The controls are stacked here. The picture leaves room for the header, the controls at their
+   tallest and three lines of commentary. A longer one runs on down the page, and moves no button. */
 @media (max-width: 40rem) {
-  .scene { height: auto; max-height: max(34rem, 100dvh - 5.4rem) }
+  .scene { height: auto }
+  nav button:not(.icon) { padding-inline: .5rem }
+
+  .picture {
+    display: grid;
+    grid-template: auto minmax(0, 1fr) / minmax(0, 1fr);
+    max-height: max(17rem, 100dvh - var(--reserved, 23.5rem));
+    margin-inline: -.3rem; /* The widest streets need this for their heights to be read. */
+  }
+}
+
+/* On a short phone, the lettering and the margins give up room, so that the street needn't. */
+@media (max-width: 40rem) and (max-height: 45rem) and ((orientation: portrait) or (height > 37rem)) {
+  .plate { padding-top: .6rem }
+  header { padding-bottom: 0 }
+  h1 { font-size: .8rem; line-height: 1.2 }
+  nav button:not(.icon) { font-size: .9rem }
+  .scene { --reserved: 17.75rem; padding-top: .3rem }
+  h2 { font-size: clamp(1.05rem, 3dvh, 1.3rem); line-height: 1.2 }
+  hgroup p { font-size: clamp(.8rem, 2.3dvh, 1rem); line-height: 1.15 }
 }
 
 /* In a low window, the heading is brief and the controls stand beside the street. */
@@ -73,10 +94,10 @@ aside {
     grid-template: "heading controls" auto "street controls" minmax(0, 1fr) / minmax(0, 1fr) max(12.5rem, 28%);
     column-gap: .4rem;
     height: calc(100dvh - 3.4rem);
-    max-height: none;
     padding-top: .3rem;
   }
 
+  .picture { display: contents }
   h2 { font-size: 1.05rem; line-height: 1.2 }
   hgroup p { font-size: .78rem; line-height: 1.15 }
 }

@@ -19,11 +19,13 @@ view Page() {
       <Navigation/>
     </header>
     <section class="scene">
-      <hgroup>
-        <h2><span class="numeral">"{game.folio.label()}. "</span>{game.plate.title}</h2>
-        <p>{game.plate.note}</p>
-      </hgroup>
-      <Street/>
+      <div class="picture">
+        <hgroup>
+          <h2><span class="numeral">"{game.folio.label()}. "</span>{game.plate.title}</h2>
+          <p>{game.plate.note}</p>
+        </hgroup>
+        <Street/>
+      </div>
       <Controls on.ask_for_list={@shows_contents = true}/>
     </section>
     <aside>

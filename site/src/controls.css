@@ -39,6 +39,16 @@ p { margin: 0; text-align: center; text-wrap: balance }
   .compass button { width: 3rem; height: 3rem }
 }
 
+/* On a short phone, the buttons keep to one row, even at the arch. */
+@media (max-width: 40rem) and (max-height: 45rem) and ((orientation: portrait) or (height > 37rem)) {
+  .controls { row-gap: .3rem }
+  .compass button { width: 2.75rem; height: 2.75rem }
+  .actions { flex-wrap: nowrap; gap: .25rem; padding-left: min(50% - 8.5rem, 6rem) }
+  .actions button { gap: .2rem; padding: 0 .5rem; font-size: .9rem; line-height: 1; white-space: normal }
+  .actions button:nth-child(n + 3) { flex-shrink: 1 }
+  [role="status"] { align-self: start; font-size: 1rem; line-height: 1.2 }
+}
+
 @media (max-height: 37rem) and (orientation: landscape) {
   .controls { grid-area: controls; grid-template: "beat compass" "actions actions" "status status" minmax(0, 1fr) / 1fr auto; gap: .3rem }
   .beat b { font-size: 2rem }

@@ -19,8 +19,8 @@ test "in half of a laptop's screen, the whole street is in sight" {
 
 // Phones both ways up, tablets, part of a screen and whole screens.
 const windows: List<(Int, Int)> = [
-  (375, 700), (390, 800), (568, 320), (600, 360), (844, 390), (620, 700), (768, 1024), (900, 600),
-  (1024, 600), (1200, 450), (1366, 768), (1920, 1080),
+  (360, 553), (375, 700), (390, 800), (568, 320), (600, 360), (844, 390), (620, 700), (768, 1024),
+  (900, 600), (1024, 600), (1200, 450), (1366, 768), (1920, 1080),
 ]
 
 // Of the streets that are as large as Plate XII, these have the longest heading and the longest
