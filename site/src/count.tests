@@ -1,10 +1,11 @@
 import test_tabs { BrowserTab, css, open_tab }
 import ./plates { plates }
-import ./playing { lead, turn_to }
+import ./playing { lead, status, turn_to }
 import ./rules/grid { Direction, Square }
 import ./rules/roads
 
 const no_road = "No road from here reaches one in time."
+const no_promise = "Being in time for one wire doesn’t promise a way home."
 
 fn advice(tab: BrowserTab, mark: Str) -> Text { tab.texts(css(".key .needs-{mark}")).join(" ") }
 
@@ -24,6 +25,32 @@ test "the count names only the distances that a road can give" with test_tabs {
   turn_to(tab, title)
   lead(tab, route)
   expect advice(tab, mark) == "Needs a {mark}. {words}"
+}
+
+// Everything that the count says under its chart, in order.
+fn lines(tab: BrowserTab) -> List<Text> { tab.texts(css(".count li, .count p")) }
+
+test "a distance that leads nowhere isn't given as advice" with test_tabs {
+  tab = open_tab("/?street=grand-1")
+  expect advice(tab, "bow") == "Needs a bow. The timing is right in 3 or 13 steps."
+  expect lines(tab).last() == no_promise
+  tab.click("Hint")
+  expect status(tab).ends_with("in 52 steps.")
+  lead(tab, "sse")
+  expect advice(tab, "bow") == "Needs a bow. {no_road}" and not lines(tab).has(no_promise)
+}
+
+test "the count says once that it promises no way home, and not after the arch" with test_tabs {
+  tab = open_tab("/")
+  expect lines(tab)[1..] == ["Needs a bow. The timing is right in 2 steps.", no_promise]
+  lead(tab, "eeeeeeennnwwn")
+  expect lines(tab)[1..] == ["Needs a bow."]
+  turn_to(tab, "Three Lines Low")
+  expect lines(tab)[1..] == [
+    "Needs a bow. The timing is right in 7 or 21 steps.",
+    "Needs a sweep. The timing is right in 26 or 62 steps.",
+    no_promise,
+  ]
 }
 
 test "the count follows a step past the last turning, and its undo" with test_tabs {
