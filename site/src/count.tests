@@ -1,6 +1,7 @@
+import random
 import test_tabs { BrowserTab, css, open_tab }
 import ./plates { plates }
-import ./playing { lead, status, turn_to }
+import ./playing { lead, letters, status, turn_to }
 import ./rules/grid { Direction, Square }
 import ./rules/roads
 
@@ -153,5 +154,36 @@ test "behind any other leader, the count agrees with trying every road" {
 
       procession.undo()
     }
+  }
+}
+
+// The words are worked out from the distances alone, so they can't tell whether there's a way home.
+test "wherever a player wanders, a distance is a timing, and comes with the caution"
+    with test_tabs {
+  set_time_limit(120s)
+  index = each(0..plates.size)
+  tab = open_tab("/")
+  turn_to(tab, plates[index].title)
+  var dice = random.new(index), procession = plates[index].puzzle.opening
+  for _ in 0..20 {
+    var names_a_distance = false
+    for needed in [Pose.bow, :sweep] {
+      (said, found) = (advice(tab, needed.name), distances_by_every_road(procession, needed))
+      if found.is_empty() {
+        expect not said.bytes.any(byte => byte.is_digit())
+      } else {
+        steps = found.map(n => "{n}").join(" or ") + if found == [1] { " step" } else { " steps" }
+        expect said == "Needs a {needed.name}. The timing is right in {steps}."
+        names_a_distance = true
+      }
+    }
+
+    marks = tab.texts(css(".key li"))
+    expect lines(tab) == if names_a_distance { marks + [no_promise] } else { marks }
+    ways = Direction.all.filter(way => procession.is_open(way))
+    if ways.is_empty() { break }
+    way = ways[dice.below(ways.size)]
+    _ = procession.step(way)
+    lead(tab, letters([way]))
   }
 }
