@@ -16,7 +16,8 @@ Step with the arrow keys, the compass or the arrows on the road. Z undoes, R sta
 - A step that every dancer would clear is taken, whether it's asked for by key, mouse or touch, and however quickly. The second half of a double tap that closes a dialog or turns the plate doesn't ask for one.
 - Undo restores the beat along with the positions.
 - After Start over, Undo brings back the whole route with its beat, and the commentary says that it will. Further undos go a step at a time. The offer outlasts a hint, a step that isn't taken and a second Start over. It ends when a step is taken or the leader is changed on that plate in any tab, or this tab turns to another plate or reloads.
-- The count names a distance only if exactly that many allowed steps can put the leader on a square with that mark, with every dancer in time to pass under it. It names the first two, however far off, or the only one, or says that no road reaches one in time. Its chart shows the timing alone, whatever the roads. Once the leader has arrived, it gives no advice on reaching wires.
+- The count names a distance only if exactly that many allowed steps can put the leader on a square with that mark, with every dancer in time to pass under it. It names the first two, however far off, or the only one, or says that no road reaches one in time. Its chart shows the timing alone, whatever the roads. Once the leader has arrived, it names no distance.
+- A distance is a timing, and not advice: "Needs a bow. The timing is right in 3 or 13 steps." Whenever the count names one, it ends with "Being in time for one wire doesn't promise a way home.", once, whether or not there's a way.
 - Only Hint says outright that there's no way through.
 - A plate ends when the leader reaches the arch, which gives its number of beats. In the parade, each dancer then dances through in turn and leaves the street, while the page's beat stays at that number. At rest, a finished plate's street is empty.
 - The program has solved every plate before it's offered.

@@ -138,7 +138,7 @@ test "the count shows how far off a low wire has to be" {
   tab = open_tab("/")
   expect tab.texts(css(".column.needs-bow")) == ["2"]
   expect tab.texts(css(".key li"))
-    == ["A high wire. Anyone passes, on any beat.", "Needs a bow. Reach it in 2 steps."]
+    == ["A high wire. Anyone passes, on any beat.", "Needs a bow. The timing is right in 2 steps."]
 
   // Kwesi is a square behind, so he bows two, six and ten squares ahead of Odile.
   expect tab.attribute(css(".contour.wears-kwesi polyline"), "points")

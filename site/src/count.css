@@ -15,6 +15,10 @@ h3 i { color: var(--faded-ink); font-size: .82rem; font-weight: 400 }
 .key li { display: flex; align-items: center; gap: .5rem; margin: 0 }
 .key svg { flex: none; width: 1.25rem; border-radius: 3px; background: var(--depth-tint) }
 .key path { fill: none; stroke: var(--depth-ink); stroke-width: 2; stroke-linecap: round }
+.caution { margin: .2rem 0 0; color: var(--faded-ink); font-size: .82rem; font-style: italic; line-height: 1rem }
+
+/* The caution's room is kept, so that the margin doesn't jump from step to step. */
+.chart + .key:last-child { margin-bottom: 1.2rem }
 
 /* Where the margin has to scroll, the count stays nearest the street. */
 @media (max-width: 62rem), (max-height: 48rem) {

@@ -64,13 +64,19 @@ view Contour(procession: Procession, place: Int) {
 // Explains each kind of marked square that this street has.
 view Key(procession: Procession) {
   crossings = wiring.crossings(procession.level)
+  legends = Pose.all
+    .filter(pose => crossings.any(crossing => crossing.pose == pose))
+    .map(pose => words.legend(procession, pose))
 
   <ul class="key">
-    for pose in Pose.all if crossings.any(crossing => crossing.pose == pose) {
-      <li class="needs-{pose.name}">
-        <svg viewBox="-12 -12 24 24" aria-hidden="true"><path d={sign(pose)}/></svg>
-        {words.crossing_advice(procession, pose)}
+    for legend in legends {
+      <li class="needs-{legend.needed.name}">
+        <svg viewBox="-12 -12 24 24" aria-hidden="true"><path d={sign(legend.needed)}/></svg>
+        {legend.text}
       </li>
     }
   </ul>
+  if legends.any(legend => legend.names_a_distance) {
+    <p class="caution">"Being in time for one wire doesn’t promise a way home."</p>
+  }
 }

@@ -13,14 +13,14 @@ fn advice(tab: BrowserTab, mark: Str) -> Text { tab.texts(css(".key .needs-{mark
 test "the count names only the distances that a road can give" with test_tabs {
   set_time_limit(120s)
   (title, route, mark, words) = each(
-    ("Beside the Pole", "", "bow", "Reach it in 2 steps."),
-    ("Beside the Pole", "e", "bow", "Reach it in 1 step."),
-    ("A Turn Around the Fountain", "", "bow", "Reach it in 14 or 26 steps."),
-    ("The Long Bow", "", "bow", "Reach it in 9 or 14 steps."),
+    ("Beside the Pole", "", "bow", "The timing is right in 2 steps."),
+    ("Beside the Pole", "e", "bow", "The timing is right in 1 step."),
+    ("A Turn Around the Fountain", "", "bow", "The timing is right in 14 or 26 steps."),
+    ("The Long Bow", "", "bow", "The timing is right in 9 or 14 steps."),
     ("The Long Bow", "", "sweep", no_road),
-    ("Three Lines Low", "", "bow", "Reach it in 7 or 21 steps."),
-    ("Three Lines Low", "", "sweep", "Reach it in 26 or 62 steps."),
-    ("Last Lap", "neess", "bow", "Reach it in 96 or 120 steps."),
+    ("Three Lines Low", "", "bow", "The timing is right in 7 or 21 steps."),
+    ("Three Lines Low", "", "sweep", "The timing is right in 26 or 62 steps."),
+    ("Last Lap", "neess", "bow", "The timing is right in 96 or 120 steps."),
   )
   tab = open_tab("/")
   turn_to(tab, title)
@@ -58,11 +58,11 @@ test "the count follows a step past the last turning, and its undo" with test_ta
   tab = open_tab("/")
   tab.click("Next plate")
   lead(tab, "eeee")
-  expect advice(tab, "bow") == "Needs a bow. Reach it in 10 or 34 steps."
+  expect advice(tab, "bow") == "Needs a bow. The timing is right in 10 or 34 steps."
   lead(tab, "e")
   expect advice(tab, "bow") == "Needs a bow. {no_road}"
   tab.click("Undo")
-  expect advice(tab, "bow") == "Needs a bow. Reach it in 10 or 34 steps."
+  expect advice(tab, "bow") == "Needs a bow. The timing is right in 10 or 34 steps."
 }
 
 test "a file that can't time a sweep is told so, whatever the roads" with test_tabs {

@@ -59,6 +59,6 @@ p { margin: 0; font-size: .85rem; line-height: 1.25 }
 /* Four studies and the count only fit beside the street if the studies are brief. */
 @media (min-width: 62.01rem) and (max-height: 58rem) {
   .studies:has(> :nth-child(4)) { row-gap: 0 }
-  .studies:has(> :nth-child(4)) .study { grid-template-columns: 4.2rem minmax(0, 1fr); padding-block: .25rem }
+  .studies:has(> :nth-child(4)) .study { grid-template-columns: 4.2rem minmax(0, 1fr); padding-block: .1rem }
   .studies:has(> :nth-child(4)) .craft { display: none }
 }

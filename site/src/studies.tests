@@ -23,13 +23,13 @@ fn quickest(beats: Int) -> Text {
 
 test "the picture, the margin, the count, Hint and the finish go by the new leader" {
   tab = open_plate(plate_v)
-  expect tab.texts(css(".key .needs-bow")) == ["Needs a bow. Reach it in 8 or 17 steps."]
+  expect tab.texts(css(".key .needs-bow")) == ["Needs a bow. The timing is right in 8 or 17 steps."]
   expect tab.texts(css(".lead")) == ["Leading, as usual", "Let Marisol lead"]
   tab.click("Let Marisol lead")
   expect beat(tab) == 1 and status(tab) == "Marisol leads." and file(tab) == "1. Marisol, 2. Odile"
   expect tab.texts(css(".lead")) == ["Leading", "Let Odile lead"]
   expect drawn_at(tab, "marisol") == spot(1, 5) and drawn_at(tab, "odile") == spot(1, 6)
-  expect tab.texts(css(".key .needs-bow")) == ["Needs a bow. Reach it in 4 or 13 steps."]
+  expect tab.texts(css(".key .needs-bow")) == ["Needs a bow. The timing is right in 4 or 13 steps."]
   expect tab.texts(css(".contour")) == ["Marisol", "Odile"]
   expect tab.texts(css(".column.needs-bow")) == ["4"]
   expect tab.texts(css(".wears-marisol .cycle li")) == ["tall", "tall", "tall", "sweep", "sweep"]

@@ -105,20 +105,24 @@ fn progress(procession: Procession) -> Text {
   if passing.is_empty() { "The procession dances on." } else { passing.join(" ") }
 }
 
-pub fn crossing_advice(procession: Procession, needed: Pose) -> Text {
-  if needed == :tall { return "A high wire. Anyone passes, on any beat." }
+// What the count says of one kind of marked square.
+pub data Legend { key needed: Pose, text: Text, names_a_distance: Bool = false }
+
+pub fn legend(procession: Procession, needed: Pose) -> Legend {
+  if needed == :tall { return Legend { needed, text: "A high wire. Anyone passes, on any beat." } }
+  needs = "Needs a {needed.name}"
   if forecast.openings(procession, needed).is_empty() {
-    return "Needs a {needed.name}, which this file can’t time."
+    return Legend { needed, text: "{needs}, which this file can’t time." }
   }
 
-  if procession.has_arrived() { return "Needs a {needed.name}." }
+  if procession.has_arrived() { return Legend { needed, text: "{needs}." } }
   distances = match roads.distances(procession, needed) {
-    [] => return "Needs a {needed.name}. No road from here reaches one in time."
+    [] => return Legend { needed, text: "{needs}. No road from here reaches one in time." }
     [only] => steps(only)
     [first, second, ..] => "{first} or {second} steps"
   }
 
-  "Needs a {needed.name}. Reach it in {distances}."
+  Legend { needed, text: "{needs}. The timing is right in {distances}.", names_a_distance: true }
 }
 
 // The picture in words, for someone who can't see it.
