@@ -1,0 +1,76 @@
+#!/usr/bin/env node
+// A system's high-contrast colors replace the page's own, but not those inside a drawing. So this
+// goes by the pixels, and measures what each thing adds to a picture of the window.
+import assert from "node:assert/strict";
+import { withPage } from "./chromium.mjs";
+
+// These are WCAG's least contrasts.
+const forText = 4.5;
+const forLines = 3;
+
+// The greatest contrast between two pictures, inside each box. This runs in the page.
+async function differences(pictures, boxes) {
+  const [one, other] = await Promise.all(pictures.map(async (png) => {
+    const image = Object.assign(new Image(), { src: `data:image/png;base64,${png}` });
+    await image.decode();
+    const canvas = new OffscreenCanvas(image.width, image.height).getContext("2d");
+    canvas.drawImage(image, 0, 0);
+    return canvas;
+  }));
+  const linear = (byte) => (byte <= 10 ? byte / 3294.6 : ((byte / 255 + 0.055) / 1.055) ** 2.4);
+  const light = (data, i) => 0.2126 * linear(data[i]) + 0.7152 * linear(data[i + 1]) + 0.0722 * linear(data[i + 2]) + 0.05;
+  return boxes.map((box) => {
+    const area = [box.x, box.y, box.width, box.height].map((it) => Math.round(it * devicePixelRatio));
+    const [before, after] = [one, other].map((canvas) => canvas.getImageData(...area).data);
+    let most = 1;
+    for (let i = 0; i < before.length; i += 4) {
+      const ratio = light(before, i) / light(after, i);
+      most = Math.max(most, ratio, 1 / ratio);
+    }
+    return most;
+  });
+}
+
+await withPage(async (page) => {
+  async function picture() {
+    await page.evaluate("document.getAnimations().forEach((it) => it.finish())");
+    return (await page.send("Page.captureScreenshot")).data;
+  }
+
+  const forEach = (selector, code) => page.evaluate(`[...document.querySelectorAll("${selector}")].map((it) => ${code})`);
+  const click = (label) => forEach("button", `it.textContent === "${label}" && it.click()`);
+
+  // How much each match stands out from what's behind it, in its box or in a part of that.
+  async function contrasts(selector, part = (box) => box) {
+    const boxes = (await forEach(selector, "it.getBoundingClientRect().toJSON()")).map(part);
+    const shown = await picture();
+    await forEach(selector, `it.style.visibility = "hidden"`);
+    const hidden = await picture();
+    await forEach(selector, `it.style.visibility = ""`);
+    return page.evaluate(`(${differences})(${JSON.stringify([shown, hidden])}, ${JSON.stringify(boxes)})`);
+  }
+
+  // Which poses are underlined, counting through the whole margin from 1.
+  async function underlinedPoses() {
+    const found = await contrasts(".cycle li", (box) => ({ x: box.x + 5, y: box.bottom - 2, width: box.width - 10, height: 2 }));
+    assert.ok(found.every((contrast) => contrast === 1 || contrast >= forLines), `A line is faint: ${found}`);
+    return found.flatMap((contrast, i) => (contrast > 1 ? [i + 1] : []));
+  }
+
+  const legible = async (selector, least) => (await contrasts(selector)).filter((it) => it >= least).length;
+
+  await page.send("Emulation.setDeviceMetricsOverride", { width: 1100, height: 800, deviceScaleFactor: 2, mobile: false });
+  for (const theme of ["dark", "light"]) {
+    const media = { "forced-colors": "active", "prefers-color-scheme": theme, "prefers-reduced-motion": "reduce" };
+    await page.send("Emulation.setEmulatedMedia", { features: Object.entries(media).map(([name, value]) => ({ name, value })) });
+
+    // Odile has three poses, and Kwesi's follow.
+    await page.open("II", "eeee");
+    assert.deepEqual(await underlinedPoses(), [2, 4], theme);
+    assert.equal(await legible(".chart text", forText), 2 + 12, theme);
+    await page.timeKey("ArrowUp");
+    assert.deepEqual(await underlinedPoses(), [3, 5], theme);
+    await click("How to play");
+    assert.deepEqual([await legible(".preface .wire", forText), await legible(".preface text", forText)], [1, 3], theme);
+  }
+});
