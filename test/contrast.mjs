@@ -40,19 +40,25 @@ await withPage(async (page) => {
   const forEach = (selector, code) => page.evaluate(`[...document.querySelectorAll("${selector}")].map((it) => ${code})`);
   const click = (label) => forEach("button", `it.textContent === "${label}" && it.click()`);
 
-  // How much each match stands out from what's behind it, in its box or in a part of that.
-  async function contrasts(selector, part = (box) => box) {
+  // How much each match looks different once a change is made to it, in its box or a part of that.
+  async function contrasts(selector, { change = `it.style.visibility = "hidden"`, part = (box) => box } = {}) {
     const boxes = (await forEach(selector, "it.getBoundingClientRect().toJSON()")).map(part);
-    const shown = await picture();
-    await forEach(selector, `it.style.visibility = "hidden"`);
-    const hidden = await picture();
-    await forEach(selector, `it.style.visibility = ""`);
-    return page.evaluate(`(${differences})(${JSON.stringify([shown, hidden])}, ${JSON.stringify(boxes)})`);
+    assert.ok(boxes.length > 0, `Nothing matches ${selector}`);
+    const before = await picture();
+    await page.evaluate(`window.changed = [...document.querySelectorAll("${selector}")].map((it) => [it, it.cloneNode()]), 0`);
+    await forEach(selector, change);
+    const after = await picture();
+    await page.evaluate(`for (const [it, original] of changed) {
+      it.style.visibility = "";
+      for (const { name, value } of original.attributes) it.setAttribute(name, value);
+    }`);
+    return page.evaluate(`(${differences})(${JSON.stringify([before, after])}, ${JSON.stringify(boxes)})`);
   }
 
   // Which poses are underlined, counting through the whole margin from 1.
   async function underlinedPoses() {
-    const found = await contrasts(".cycle li", (box) => ({ x: box.x + 5, y: box.bottom - 2, width: box.width - 10, height: 2 }));
+    const foot = (box) => ({ x: box.x + 5, y: box.bottom - 2, width: box.width - 10, height: 2 });
+    const found = await contrasts(".cycle li", { part: foot });
     assert.ok(found.every((contrast) => contrast === 1 || contrast >= forLines), `A line is faint: ${found}`);
     return found.flatMap((contrast, i) => (contrast > 1 ? [i + 1] : []));
   }
@@ -72,5 +78,29 @@ await withPage(async (page) => {
     assert.deepEqual(await underlinedPoses(), [3, 5], theme);
     await click("How to play");
     assert.deepEqual([await legible(".preface .wire", forText), await legible(".preface text", forText)], [1, 3], theme);
+
+    // All lettering and wires that are drawn can be seen, and so can each mark that tells one of a
+    // kind from the rest. Between them, these have every dancer and every depth of wire.
+    const faint = [];
+    async function check(selector, least, change) {
+      const found = await contrasts(selector, { change });
+      if (found.some((it) => it < least)) faint.push(`${selector} has ${Math.min(...found).toFixed(1)} to 1`);
+    }
+
+    await check("dialog svg text, dialog .wire", forText);
+    for (const [key, route, refused] of [["III", "eeenw", "ArrowUp"], ["X", "nnnnneeses", "ArrowDown"], ["I", "eeeeen", "ArrowUp"]]) {
+      await page.open(key, route);
+      await page.timeKey(refused);
+      await check("svg text, .wire", forText);
+      await check("[aria-current]", forLines, `it.removeAttribute("aria-current")`);
+      await check(".too-tall", forLines, `it.classList.remove("too-tall")`);
+    }
+
+    await page.open("gentle-1", "");
+    await page.timeKey("h");
+    await check(".hinted", forLines, `it.classList.remove("hinted")`);
+    await click("All plates");
+    await check(".grade.open", forLines, `it.classList.remove("open")`);
+    assert.deepEqual(faint, [], `In ${theme} colors: ${[...new Set(faint)].join("; ")}`);
   }
 });
