@@ -26,6 +26,8 @@ All plates are open from the start. The browser keeps each plate's route and ear
 
 In an upright window from 360 by 553 up, the street, the controls and the first three lines of the commentary are in sight together, the heights can be read, and Undo and Start over stay put. On a short phone, the title, the note and the buttons are smaller for that.
 
+With the system's high-contrast colors, dark or light, the margin boxes the pose that each dancer is on, and outlines whoever wouldn't clear. The chart's names and numbers are plain to read, as are the wire and the heights in *How to play*. The street and the costumes keep their own colors.
+
 ## New streets
 
 The program lays out streets of its own, in three grades, each numbered from 1 to 999. They're played just as plates are, and each keeps its own route and earliest finish.
@@ -123,6 +125,7 @@ The check also asks for the four beats' delay. That, and that the solution is th
 - The parade. On Plates I, III, VII and XII, which have all six dancers, each one's place and pose are followed frame by frame, through the arch and off the street. Three of those routes aren't the solver's. Plate V is followed in the same way behind Marisol. On every plate, and on nine new streets, each dancer goes through the arch in turn.
 - That the street and its controls fit together, the heights on the road are large enough to read, and Undo and Start over stay put, in windows of thirteen shapes. Of the new streets, this tries the largest with the longest name and note. The list opens with Close in sight in all thirteen. The commentary is measured on six plates and streets, in 24 upright windows, with a mouse and with a touch screen. All of that is in one typeface, and a wider one leaves the street less room.
 - That no step is lost. Drawn walks on six plates ask for steps by key, mouse and touch, with pauses from none to 0.4 s. The touches are Chromium's emulated ones, and no real phone has been tried.
+- High contrast, by the pixels that Chromium draws in its dark and light themes: the drawings' lettering and wires, and the marks in the margin and the list.
 - The letter keys, as Chromium reports them from a dozen or so layouts.
 - The rest of the page: its controls, words, list, addresses, drawn positions and saving, in one tab or two.
 

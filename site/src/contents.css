@@ -37,3 +37,9 @@ p { margin: 0; font-size: .9rem }
 form { display: flex; flex-direction: row; gap: .3rem; margin: 0 }
 input { flex: 1; min-width: 0; border-color: var(--rule); background: #fffcf3; color: var(--ink); font-size: 1rem }
 [role="alert"] { min-height: 1lh; color: var(--madder); font-style: italic }
+
+/* High-contrast colors would show every grade's border. */
+@media (forced-colors: active) {
+  .grade { border-color: Canvas }
+  .grade.open { border-color: Highlight }
+}

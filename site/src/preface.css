@@ -10,3 +10,8 @@ rect { fill: var(--depth-tint) }
 text { fill: var(--ink); font-size: 15px; font-style: italic; text-anchor: middle }
 
 .keys { display: block; columns: 10rem; column-gap: 2rem; margin: .5rem 0 }
+
+@media (forced-colors: active) {
+  .wire { stroke: CanvasText }
+  text { fill: CanvasText }
+}

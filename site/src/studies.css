@@ -62,3 +62,10 @@ p { margin: 0; font-size: .85rem; line-height: 1.25 }
   .studies:has(> :nth-child(4)) .study { grid-template-columns: 4.2rem minmax(0, 1fr); padding-block: .1rem }
   .studies:has(> :nth-child(4)) .craft { display: none }
 }
+
+/* High-contrast colors take away a tint, and show a transparent border, so these marks are lines. */
+@media (forced-colors: active) {
+  .cycle li { border-color: Canvas }
+  .cycle li[aria-current] { border-color: Highlight; outline: 2px solid Highlight; outline-offset: -2px }
+  .too-tall { outline: 2px dashed; outline-offset: -2px }
+}
