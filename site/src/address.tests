@@ -67,6 +67,35 @@ test "the plain address opens what was last turned to, and then names it if it's
   expect open_folio(first) == "Grand 7" and open_folio(open_tab("/")) == "Plate XII"
 }
 
+const plate_ii = "A Turn Around the Fountain"
+
+fn plain_address_opens() -> Text {
+  tab = open_tab("/")
+  opened = open_folio(tab)
+  tab.close()
+  opened
+}
+
+test "a link is turning to its street, even if the tab last showed that one" {
+  (first, second) = (open_tab("/?street=lively-40"), open_tab("/"))
+  turn_to(second, plate_ii)
+  first.visit("/?street=lively-40")
+  expect plain_address_opens() == "Lively 40" and open_folio(second) == "Plate II"
+}
+
+test "a reload is turning to its street, with or without a Back before it" {
+  first = open_tab("/?street=gentle-5")
+  if each(false, true) {
+    first.visit("/?street=grand-7")
+    first.back()
+  }
+
+  turn_to(open_tab("/"), plate_ii)
+  expect plain_address_opens() == "Plate II"
+  first.reload()
+  expect open_folio(first) == "Gentle 5" and plain_address_opens() == "Gentle 5"
+}
+
 test "an address that names no street opens the last plate, and says so" {
   tab = open_tab("/")
   tab.click("Next plate")
