@@ -139,3 +139,36 @@ test "tabs on one street follow each other, and leave the other streets and plat
   turn_to(same, "A Turn Around the Fountain")
   expect [one, same, other].map(tab => beat(tab)) == [1, 1, 6]
 }
+
+type History = linked | by_plain_address | turned | came_back | came_forward | after_no_such_street
+
+test "however a tab came to a street, loading a street's address there is turning to it" {
+  set_time_limit(120s)
+  tab = open_tab("/?street=gentle-1")
+  match each(History.all) {
+    :linked => {}
+    :by_plain_address => tab.visit("/")
+    :turned => tab.click("Next plate")
+    :came_back => {
+      tab.visit("/?street=gentle-2")
+      tab.back()
+    }
+    :came_forward => {
+      tab.visit("/?street=gentle-2")
+      tab.back()
+      tab.forward()
+    }
+    :after_no_such_street => tab.visit("/?street=gentle-0")
+  }
+
+  other = open_tab("/")
+  turn_to(other, plate_ii)
+  if each(none, some(1), some(2)) is some(number) {
+    tab.visit("/?street=gentle-{number}")
+  } else {
+    tab.reload()
+  }
+
+  expect open_folio(tab).starts_with("Gentle") and plain_address_opens() == open_folio(tab)
+  expect open_folio(other) == "Plate II"
+}
