@@ -53,7 +53,7 @@ These must always hold:
 - *All plates* says how many of each grade are finished, offers the lowest that isn't, and takes a typed number. Spaces around it and zeros before it are ignored. Anything but the digits of a number from 1 to 999 gets "Choose a number from 1 to 999."
 - The list's Close button stays in view, however far the list is scrolled.
 - Previous and Next stay within the grade, or within the twelve plates. A finished street offers the next number, and a finished Plate XII or number 999 offers the list.
-- A street's address ends in, say, `?street=lively-40`, and a reload stays on it. A plate has the plain address, which opens whichever plate or street was last turned to, in any tab. Opening a street's address is turning to it, but reloading isn't. Turning adds nothing to the browser's history.
+- A street's address ends in, say, `?street=lively-40`, and a reload stays on it. A plate has the plain address, which opens whichever plate or street was last turned to, in any tab. Whenever the page loads at a street's address, by a link, by typing or by a reload, that's turning to it. Back or Forward to a page that the browser has kept doesn't load it, and so doesn't count. Turning adds nothing to the browser's history.
 - An address that names no such street opens what the plain one would, and says "There's no such street." until the next move or hint.
 
 ## Another leader

@@ -62,9 +62,9 @@ test "the plain address opens what was last turned to, and then names it if it's
   plain = open_tab("/")
   expect open_folio(plain) == "Grand 7" and plain.address() == "/?street=grand-7"
   turn_to(plain, "Last Lap")
-  expect plain.address() == "/"
+  expect plain.address() == "/" and open_folio(open_tab("/")) == "Plate XII"
   first.reload()
-  expect open_folio(first) == "Grand 7" and open_folio(open_tab("/")) == "Plate XII"
+  expect open_folio(first) == "Grand 7" and open_folio(open_tab("/")) == "Grand 7"
 }
 
 const plate_ii = "A Turn Around the Fountain"

@@ -44,9 +44,7 @@ pub live too_tall = if @refused_way is some(way) { @procession.too_tall(way) } e
 task begin {
   request = address.request()
   if request is :street(named) {
-    // Following a link is turning to its street, but a reload isn't.
-    if not address.was_showing(named) { notebook.move_bookmark(named) }
-    open(named)
+    turn_to(named)
   } else {
     open(notebook.bookmark())
     if request == :no_such_street { @notice = :no_such_street }
