@@ -58,8 +58,6 @@ These must always hold:
 
 ## Another leader
 
-**A question for the owner.** With many leaders, no route gets the file to the arch. The spec says that every level is solved before it's offered, so those dancers aren't offered, and their studies say "Can't lead here". That leaves Plates I, II, VIII, IX and X, and 1,877 of the 2,997 streets, with only their usual leader. Is that what you want? More choice would take other orders of the file, or other streets.
-
 These must always hold:
 
 - Choosing a leader changes only the order of the file. Everyone keeps their own cycle, and the roads and wires stay as they are.
@@ -69,6 +67,7 @@ These must always hold:
 On beat 1, a dancer's study has a button such as "Let Teo lead". That dancer takes the front square, and the others follow in the street's usual order. It's still beat 1, and the commentary says "Teo leads." until the next move or hint.
 
 - The leader's study says "Leading", or "Leading, as usual".
+- A dancer who has no way home as leader isn't offered, and their study says "Can't lead here". No other order of the file is tried for them, and no street is changed. That leaves Plates I, II, VIII, IX and X, and 1,877 of the 2,997 streets, with only their usual leader.
 - Once a step is taken, the buttons are disabled until it's beat 1 again. Start over and Undo keep the leader. A change of leader, in any tab, ends the offer of Undo after Start over.
 - The picture, the margin, the count, refusals, Hint and the parade go by the file as it stands, and a finish is compared with the earliest for that file. A grade's beats, and the four beats' delay, hold only for the usual file.
 - Each plate and street keeps its leader with its route, and tabs on it follow each other. The address names only the street. A save that names no leader, or one who can't lead there, opens with the usual one.
