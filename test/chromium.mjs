@@ -1,5 +1,5 @@
 // Opens the built site in Chromium, for what a page test can't do: press a key on another keyboard
-// layout, or read a real clock.
+// layout, read a real clock, force the colors, or measure a line of text.
 import { spawn } from "node:child_process";
 import { once } from "node:events";
 import { mkdtemp, readFile, rm } from "node:fs/promises";
