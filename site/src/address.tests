@@ -111,6 +111,25 @@ test "an address that names no street opens the last plate, and says so" {
   expect open_folio(tab) == "Plate II" and beat(tab) == 6
 }
 
+test "an address may have zeros before its number, but not a capital" {
+  tab = open_tab("/?street=lively-040")
+  expect open_folio(tab) == "Lively 40" and tab.address() == "/?street=lively-40"
+  for _ in 0..2 { tab.click("Next plate") }
+  expect open_folio(tab) == "Lively 42"
+  tab.visit("/?street=Lively-40")
+  expect open_folio(tab) == "Lively 42" and status(tab) == "There’s no such street."
+  tab.click("Hint")
+  expect status(tab) == "Go east. From here, the arch can be reached in 22 steps."
+}
+
+test "turning adds nothing to the browser's history" {
+  tab = open_tab("/?street=gentle-1")
+  tab.visit("/?street=lively-040")
+  for _ in 0..2 { tab.click("Next plate") }
+  tab.back()
+  expect open_folio(tab) == "Gentle 1"
+}
+
 test "it says so on a finished street too" {
   tab = open_tab("/?street=gentle-1")
   lead_on(tab, :gentle, 1, lay_out(:gentle, 1).puzzle.solution.beat() - 1)

@@ -71,6 +71,17 @@ test "a file that can't time a sweep is told so, whatever the roads" with test_t
   expect advice(tab, "sweep") == "Needs a sweep, which this file can’t time."
 }
 
+test "a mark that can't be timed comes before the caution, and still says so at the arch"
+    with test_tabs {
+  tab = open_tab("/")
+  turn_to(tab, "The Four Bridges")
+  cannot_time = "Needs a sweep, which this file can’t time."
+  expect lines(tab)
+    == ["Needs a bow. The timing is right in 8 or 20 steps.", cannot_time, no_promise]
+  lead(tab, "nnnneeseeneeesswsseeeene")
+  expect lines(tab) == ["Needs a bow.", cannot_time]
+}
+
 test "once the leader has arrived, the count only explains the marks" with test_tabs {
   tab = open_tab("/")
   lead(tab, "eeeeeeennnwwn")

@@ -187,6 +187,15 @@ test "on a laptop, four studies and their buttons fit beside the street" {
   expect tab.count(css(".lead button")) == 3 and bottom(tab, "aside") <= 768.0
 }
 
+test "on a laptop, the studies stay put when the count's caution goes" {
+  tab = open_tab("/?street=grand-1")
+  tab.resize(1366, 768)
+  studies = tab.bounding_boxes(css(".study"))
+  expect tab.count(css(".caution")) == 1
+  lead(tab, "sse")
+  expect tab.count(css(".caution")) == 0 and tab.bounding_boxes(css(".study")) == studies
+}
+
 fn is_within(inner: BoundingBox, outer: BoundingBox) -> Bool {
   outer.y <= inner.y and inner.y + inner.height <= outer.y + outer.height
 }

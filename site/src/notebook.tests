@@ -127,6 +127,19 @@ test "a browser that was saved before leaders could change opens with the usual 
   expect beat(tab) == 5 and file(tab) == "1. Odile, 2. Teo" and drawn_at(tab, "odile") == spot(4, 5)
 }
 
+test "a save names the leader, unless it's the usual one" {
+  tab = open_tab("/")
+  turn_to(tab, "The Sea Fan’s Sweep")
+  tab.click("Let Marisol lead")
+  lead(tab, "ne")
+  expect tab.stored(:local, "low-wires")
+    == `{"bookmark":"V","routes":{"V":["north","east"]},"leaders":{"V":"marisol"},"best_beats":{}}`
+  tab.click("Start over")
+  tab.click("Let Odile lead")
+  expect tab.stored(:local, "low-wires")
+    == `{"bookmark":"V","routes":{"V":[]},"leaders":{},"best_beats":{}}`
+}
+
 test "a route is opened behind its leader, and stays with them" {
   tab = open_tab("/")
   saved = `{"bookmark":"III","routes":{"III":["east","east"]},"leaders":{"III":"teo"}}`

@@ -109,7 +109,10 @@ fn progress(procession: Procession) -> Text {
 pub data Legend { key needed: Pose, text: Text, names_a_distance: Bool = false }
 
 pub fn legend(procession: Procession, needed: Pose) -> Legend {
-  if needed == :tall { return Legend { needed, text: "A high wire. Anyone passes, on any beat." } }
+  if needed == :tall {
+    return Legend { needed, text: "A high wire. Anyone passes, on any beat." }
+  }
+
   needs = "Needs a {needed.name}"
   if forecast.openings(procession, needed).is_empty() {
     return Legend { needed, text: "{needs}, which this file can’t time." }
