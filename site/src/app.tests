@@ -1,5 +1,6 @@
 import test_tabs { css, open_tab, wait }
-import ./playing { beat, drawn_at, lead, spot, status, turn_to }
+import ./playing { beat, drawn_at, lead, open_plate, pose_of, spot, status, turn_to }
+import ./rules/dancers { Pose }
 
 with test_tabs
 
@@ -31,8 +32,7 @@ test "the margin's words agree with each dancer's steps" {
     ("The Long Bow", "imani", "Rolls down and up again in four.", "tall bow sweep bow"),
     ("The Long Bow", "anselm", "Sinks, holds and rises in six.", "tall tall bow sweep sweep bow"),
   )
-  tab = open_tab("/")
-  turn_to(tab, title)
+  tab = open_plate(title)
   expect tab.has_text(css(".study.wears-{name} p"), words)
   expect tab.texts(css(".wears-{name} .cycle li")).join(" ") == steps
 }
@@ -193,9 +193,8 @@ test "each dancer in the street is drawn in their pose for the beat" {
   tab = open_tab("/")
   lead(tab, "eee")
   wait(2s)
-  (name, lean) = each(("odile", 0), ("kwesi", 63), ("marisol", 74))
-  torso = tab.attribute(css(".dancer.{name} .torso"), "transform") else ""
-  expect torso.ends_with("rotate({lean})")
+  (name, pose) = each(("odile", Pose.tall), ("kwesi", Pose.bow), ("marisol", Pose.sweep))
+  expect pose_of(tab, ".dancer.{name}") == pose
 }
 
 test "the largest plate fits a phone" {

@@ -1,7 +1,7 @@
-import json
 import test_tabs { BrowserTab, css, open_tab }
 import ./playing {
-  beat, drawn_at, lead, letters, open_folio, spot, status, turn_to, turn_to_street,
+  beat, drawn_at, lead, letters, open_folio, open_plate, spot, status, store_save, stored_save,
+  turn_to_street,
 }
 
 with test_tabs
@@ -17,8 +17,7 @@ test "turning to another plate in mid-stride leaves nothing of the last one" {
 }
 
 test "the list opens any plate, and keys don't move the file behind it" {
-  tab = open_tab("/")
-  turn_to(tab, "Last Lap")
+  tab = open_plate("Last Lap")
   expect tab.texts(css("h2")) == ["Plate XII. Last Lap"] and tab.is_disabled("Next plate")
   tab.click("All plates")
   lead(tab, "n")
@@ -29,8 +28,7 @@ test "the list opens any plate, and keys don't move the file behind it" {
 }
 
 test "a follower who wouldn't clear is the one who's shown" {
-  tab = open_tab("/")
-  turn_to(tab, "Slack Wire Street")
+  tab = open_plate("Slack Wire Street")
   lead(tab, "eneenn")
   expect status(tab)
     == "Marisol would be standing tall at 4.0 m, where the wire hangs at 2.9 m. Try another way."
@@ -68,8 +66,7 @@ test "the list counts each grade's finished streets, and offers the lowest of th
 
 test "a grade that's all finished has nothing to offer, but still takes a number" {
   tab = open_tab("/")
-  best_beats = Map.of(List.filled_by(999, i => "lively-{i + 1}"), key => (key, 30))
-  tab.store(:local, "low-wires", `{"best_beats":` + json.encode(best_beats) + "}")
+  store_save(tab, best_beats: List.filled_by(999, i => ("lively-{i + 1}", 30)))
   tab.click("All plates")
   expect tab.texts(css(".tally")) == ["None finished", "999 finished", "None finished"]
   expect tab.texts(css(".offer")) == ["Dance Gentle 1", "Dance Grand 1"]
@@ -83,7 +80,7 @@ test "anything but a number from 1 to 999 is refused, and typing never moves the
   tab = open_tab("/")
   tab.click("Next plate")
   lead(tab, "eeee")
-  saved = tab.stored(:local, "low-wires")
+  saved = stored_save(tab)
   tab.click("All plates")
   grade = each("Gentle", "Lively", "Grand")
   for wrong in ["0", "1000", "2.5", "zrh", ""] {
@@ -99,7 +96,7 @@ test "anything but a number from 1 to 999 is refused, and typing never moves the
     tab.press("enter")
     expect tab.is_visible("Choose a number from 1 to 999.")
     expect open_folio(tab) == "Plate II" and beat(tab) == 5
-    expect status(tab) == "The procession dances on." and tab.stored(:local, "low-wires") == saved
+    expect status(tab) == "The procession dances on." and stored_save(tab) == saved
   }
 
   tab.type("{grade} number", "7")
@@ -130,13 +127,8 @@ test "a finished street offers the next number, and the last one offers the list
 
 test "a browser that was saved before there were new streets opens as it was left" {
   tab = open_tab("/")
-  last_lap = json.encode(plates[11].puzzle.solution.route().map(way => Text(way.name)))
-  routes = `{"XII":` + last_lap + `,"II":["east","east","east","east"]}`
-  tab.store(
-    :local,
-    "low-wires",
-    `{"bookmark":"II","routes":` + routes + `,"best_beats":{"XII":48}}`,
-  )
+  last_lap = letters(plates[11].puzzle.solution.route())
+  store_save(tab, "II", routes: [("XII", last_lap), ("II", "eeee")], best_beats: [("XII", 48)])
   tab.reload()
   expect open_folio(tab) == "Plate II" and beat(tab) == 5
   tab.click("All plates")

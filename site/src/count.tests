@@ -1,7 +1,7 @@
 import random
 import test_tabs { BrowserTab, css, open_tab }
 import ./plates { plates }
-import ./playing { lead, letters, status, turn_to }
+import ./playing { lead, letters, open_plate, status, turn_to }
 import ./rules/grid { Direction, Square }
 import ./rules/roads
 
@@ -22,8 +22,7 @@ test "the count names only the distances that a road can give" with test_tabs {
     ("Three Lines Low", "", "sweep", "The timing is right in 26 or 62 steps."),
     ("Last Lap", "neess", "bow", "The timing is right in 96 or 120 steps."),
   )
-  tab = open_tab("/")
-  turn_to(tab, title)
+  tab = open_plate(title)
   lead(tab, route)
   expect advice(tab, mark) == "Needs a {mark}. {words}"
 }
@@ -66,15 +65,13 @@ test "the count follows a step past the last turning, and its undo" with test_ta
 }
 
 test "a file that can't time a sweep is told so, whatever the roads" with test_tabs {
-  tab = open_tab("/")
-  turn_to(tab, "The Four Bridges")
+  tab = open_plate("The Four Bridges")
   expect advice(tab, "sweep") == "Needs a sweep, which this file can’t time."
 }
 
 test "a mark that can't be timed comes before the caution, and still says so at the arch"
     with test_tabs {
-  tab = open_tab("/")
-  turn_to(tab, "The Four Bridges")
+  tab = open_plate("The Four Bridges")
   cannot_time = "Needs a sweep, which this file can’t time."
   expect lines(tab)
     == ["Needs a bow. The timing is right in 8 or 20 steps.", cannot_time, no_promise]
@@ -173,8 +170,7 @@ test "wherever a player wanders, a distance is a timing, and comes with the caut
     with test_tabs {
   set_time_limit(120s)
   index = each(0..plates.size)
-  tab = open_tab("/")
-  turn_to(tab, plates[index].title)
+  tab = open_plate(plates[index].title)
   var dice = random.new(index), procession = plates[index].puzzle.opening
   for _ in 0..20 {
     var names_a_distance = false

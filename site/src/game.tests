@@ -1,14 +1,12 @@
 import test_tabs { BrowserTab, css, open_tab, wait }
-import ./playing { beat, drawn_at, lead, spot, status }
+import ./playing { beat, drawn_at, lead, open_plate, spot, status }
 
 with test_tabs
 
 const offer = "Undo will bring back your whole route, to beat 6."
 
 fn started_over() -> BrowserTab {
-  tab = open_tab("/")
-  tab.set_frame_rate(10)
-  tab.click("Next plate")
+  tab = open_plate("A Turn Around the Fountain")
   lead(tab, "eeeen")
   tab.click("Start over")
   tab

@@ -196,13 +196,13 @@ test "on a laptop, the studies stay put when the count's caution goes" {
   expect tab.count(css(".caution")) == 0 and tab.bounding_boxes(css(".study")) == studies
 }
 
-fn is_within(inner: BoundingBox, outer: BoundingBox) -> Bool {
+fn fits_top_to_bottom(inner: BoundingBox, outer: BoundingBox) -> Bool {
   outer.y <= inner.y and inner.y + inner.height <= outer.y + outer.height
 }
 
 fn expect_in_sight_with_close(tab: BrowserTab, selector: Str) {
   (list, part) = (tab.bounding_box(css(".contents")), tab.bounding_box(css(selector)))
-  expect is_within(tab.bounding_box("Close"), list) and is_within(part, list)
+  expect fits_top_to_bottom(tab.bounding_box("Close"), list) and fits_top_to_bottom(part, list)
   expect not part.overlaps(tab.bounding_box(css(".contents header")))
 }
 

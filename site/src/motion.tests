@@ -1,7 +1,9 @@
 import test_tabs { BrowserTab, becomes_true, css, open_tab, wait }
 import ./art/projection { center }
 import ./plates { plates }
-import ./playing { beat, drawn_at, lead, spot, status, turn_to }
+import ./playing {
+  beat, drawn_at, hinted_steps, lead, open_plate, position_of, quickest, spot, status,
+}
 import ./rules/grades { Grade }
 import ./rules/grid { Square }
 import ./town/streets { lay_out }
@@ -57,11 +59,9 @@ test "every plate can be played to its end" {
   set_time_limit(120s)
   index = each(0..plates.size)
   solution = plates[index].puzzle.solution
-  tab = open_tab("/")
-  turn_to(tab, plates[index].title)
+  tab = open_plate(plates[index].title)
   for direction in solution.route() { tab.click(css(".next.{direction.name}")) }
-  expect status(tab)
-    == "Everyone is through in {solution.beat()} beats, and nobody changed a step. There’s no quicker way."
+  expect status(tab) == quickest(solution.beat())
   onward = plates.get(index + 1).map(next => "On to Plate {next.numeral}") else "On to the list"
   expect tab.texts(css(".actions .primary")) == [onward]
 }
@@ -90,8 +90,7 @@ test "hints lead home on a new street, and then everyone dances through the arch
   number = each(1, 500, 999)
   tab = open_tab("/?street={grade.name}-{number}")
   tab.set_frame_rate(10)
-  tab.click("Hint")
-  steps = status(tab).words().list().filter_map(word => word.to_int())[0]
+  steps = hinted_steps(tab)
   expect fewest <= steps <= most
   for _ in 0..steps {
     tab.press("h")
@@ -113,8 +112,7 @@ test "hints lead home on a new street, and then everyone dances through the arch
 }
 
 fn is_leaving(tab: BrowserTab, name: Str, gate: Square) -> Bool {
-  transform = tab.attribute(css(".dancer.{name}"), "transform") else return false
-  at = transform[10..transform.size - 1].words().list().filter_map(number => number.to_float())
+  (x, y) = position_of(tab, ".dancer.{name}") else return false
   is_fading = tab.attribute(css(".dancer.{name}"), "opacity") != "1"
-  is_fading and (at[0] - center(gate).x).hypot(at[1] - center(gate).y) <= 64.0
+  is_fading and (x - center(gate).x).hypot(y - center(gate).y) <= 64.0
 }

@@ -2,7 +2,10 @@ import random
 import test_tabs { css, open_tab }
 import ./art/projection { center }
 import ./plates { plates }
-import ./playing { beat, drawn_at, file, lead, spot, status, turn_to }
+import ./playing {
+  beat, drawn_at, file, lead, letters, open_plate, quickest, spot, status, store_save, stored_save,
+  turn_to,
+}
 import ./rules/procession { Procession }
 
 with test_tabs
@@ -25,8 +28,7 @@ test "a finished route that goes all four ways comes back whole, and can be undo
   tab.click("Next plate")
   lead(tab, "eeeennwwsseeeeeee")
   tab.reload()
-  expect status(tab)
-    == "Everyone is through in 18 beats, and nobody changed a step. There’s no quicker way."
+  expect status(tab) == quickest(18)
   for _ in 0..9 { tab.press("z") }
   expect beat(tab) == 9
   expect drawn_at(tab, "odile") == spot(3, 1) and drawn_at(tab, "kwesi") == spot(4, 1)
@@ -53,8 +55,7 @@ test "the list keeps the earliest finish, even after a slower one" {
 
 test "a saved route can't take anyone through a wire" {
   tab = open_tab("/")
-  steps = `"east","east","east","east","east","north","north","north","north"`
-  tab.store(:local, "low-wires", `{"bookmark":"XL","routes":{"I":[` + steps + `]}}`)
+  store_save(tab, "XL", routes: [("I", "eeeeennnn")])
   tab.reload()
   expect beat(tab) == 7
 }
@@ -91,7 +92,7 @@ test "a key that moves nobody doesn't replace another tab's route" {
 test "undoing or starting over on beat 1 saves nothing" {
   tab = open_tab("/")
   tab.press(each("z", "r"))
-  expect tab.stored(:local, "low-wires") is none
+  expect stored_save(tab) is none
 }
 
 test "a step in a tab that was left open doesn't erase the route from another" {
@@ -115,35 +116,32 @@ test "steps that couldn't be saved outlast another tab's save" {
   tab.set_storage_full(true)
   lead(tab, "eee")
   tab.set_storage_full(false)
-  tab.store(:local, "low-wires", `{"bookmark":"II"}`)
+  store_save(tab, "II")
   expect beat(tab) == 4
 }
 
 test "a browser that was saved before leaders could change opens with the usual one" {
   tab = open_tab("/")
-  route = `"routes":{"III":["east","east","north","east"]}`
-  tab.store(:local, "low-wires", `{"bookmark":"III",` + route + `,"best_beats":{}}`)
+  old_save = `{"bookmark":"III","routes":{"III":["east","east","north","east"]},"best_beats":{}}`
+  tab.store(:local, "low-wires", old_save)
   tab.reload()
   expect beat(tab) == 5 and file(tab) == "1. Odile, 2. Teo" and drawn_at(tab, "odile") == spot(4, 5)
 }
 
 test "a save names the leader, unless it's the usual one" {
-  tab = open_tab("/")
-  turn_to(tab, "The Sea Fan’s Sweep")
+  tab = open_plate("The Sea Fan’s Sweep")
   tab.click("Let Marisol lead")
   lead(tab, "ne")
-  expect tab.stored(:local, "low-wires")
+  expect stored_save(tab)
     == `{"bookmark":"V","routes":{"V":["north","east"]},"leaders":{"V":"marisol"},"best_beats":{}}`
   tab.click("Start over")
   tab.click("Let Odile lead")
-  expect tab.stored(:local, "low-wires")
-    == `{"bookmark":"V","routes":{"V":[]},"leaders":{},"best_beats":{}}`
+  expect stored_save(tab) == `{"bookmark":"V","routes":{"V":[]},"leaders":{},"best_beats":{}}`
 }
 
 test "a route is opened behind its leader, and stays with them" {
   tab = open_tab("/")
-  saved = `{"bookmark":"III","routes":{"III":["east","east"]},"leaders":{"III":"teo"}}`
-  tab.store(:local, "low-wires", saved)
+  store_save(tab, "III", routes: [("III", "ee")], leaders: [("III", "teo")])
   tab.reload()
   lead(tab, "n")
   tab.reload()
@@ -153,7 +151,7 @@ test "a route is opened behind its leader, and stays with them" {
 
 test "a saved leader who has no way through, or isn't in the file, gives way to the usual one" {
   tab = open_tab("/")
-  tab.store(:local, "low-wires", `{"leaders":{"I":"` + each("kwesi", "teo", "nobody") + `"}}`)
+  store_save(tab, leaders: [("I", each("kwesi", "teo", "nobody"))])
   if each(false, true) { tab.reload() }
   expect file(tab) == "1. Odile, 2. Kwesi, 3. Marisol"
   lead(tab, "eeeeeeennnwwn")
@@ -175,7 +173,7 @@ test "each plate has one route, whichever tab it's played in" {
     (tab, index) = (tabs[which], showing[which])
     match Deed.all[dice.below(Deed.all.size)] {
       :lead_on => for direction in [Direction.east, :east, :north] {
-        lead(tab, direction.name[..1])
+        lead(tab, letters([direction]))
         if not model[index].step(direction) { continue }
         for i in 0..2 {
           if showing[i] == index { dropped[i] = none }

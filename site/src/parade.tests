@@ -1,6 +1,6 @@
 // Watches the parade frame by frame, beside a plain model that uses none of the game's code.
-import test_tabs { BrowserTab, becomes_true, css, open_tab, wait }
-import ./playing { beat, lead, lean, spot, turn_to }
+import test_tabs { BrowserTab, becomes_true, css, wait }
+import ./playing { beat, lead, lean, lean_of, open_plate, position_of, spot, whole }
 import ./rules/dancers { Pose }
 
 with test_tabs
@@ -71,11 +71,6 @@ fn point_after(dance: Dance, place: Int, beats: Int) -> (F64, F64) {
   (F64(column * 64 - row * 19), F64(row * 54))
 }
 
-fn transform_numbers(tab: BrowserTab, selector: Str) -> List<F64> {
-  transform = tab.attribute(css(selector), "transform") else ""
-  transform.replace("(", " ").replace(")", " ").words().list().filter_map(word => word.to_float())
-}
-
 fn expect_frame(tab: BrowserTab, dance: Dance, elapsed: F64) {
   (last, next, nearest) = (whole(elapsed.floor()), whole(elapsed.ceil()), whole(elapsed.round()))
   share = elapsed - F64(last)
@@ -94,11 +89,11 @@ fn expect_frame(tab: BrowserTab, dance: Dance, elapsed: F64) {
     expect past_the_arch < 0.5 or (opacity.to_float() else 1.0) < 0.9
 
     (from, to) = (point_after(dance, place, last), point_after(dance, place, next))
-    at = transform_numbers(tab, ".dancer.{name}")
-    expect (from.0 + (to.0 - from.0) * share - at[0]).abs() < 0.1
-    expect (from.1 + (to.1 - from.1) * share - at[1]).abs() < 0.1
+    (x, y) = position_of(tab, ".dancer.{name}") else panic("they should be in the street")
+    expect (from.0 + (to.0 - from.0) * share - x).abs() < 0.1
+    expect (from.1 + (to.1 - from.1) * share - y).abs() < 0.1
 
-    leaning = transform_numbers(tab, ".dancer.{name} .torso")[2]
+    leaning = lean_of(tab, ".dancer.{name}") else panic("they should be in the street")
     (before, after) = (lean_after(name, last), lean_after(name, next))
     expect min(before, after) <= leaning <= max(before, after)
     is_on_the_beat = (elapsed - F64(nearest)).abs() <= beats_per_frame / 2.0
@@ -109,8 +104,6 @@ fn expect_frame(tab: BrowserTab, dance: Dance, elapsed: F64) {
     }
   }
 }
-
-fn whole(number: F64) -> Int { number.to_int() else panic("it should be a number") }
 
 fn leader_at(tab: BrowserTab, dance: Dance) -> Text? {
   tab.attribute(css(".dancer.{dance.file[0].0}"), "transform")
@@ -132,24 +125,17 @@ fn expect_parade(tab: BrowserTab, dance: Dance) {
   }
 }
 
-fn open_plate(dance: Dance) -> BrowserTab {
-  tab = open_tab("/")
-  tab.set_frame_rate(10)
-  turn_to(tab, dance.title)
-  tab
-}
-
 test "every dancer keeps to the player's own route, in their own pose and at one pace" {
   set_time_limit(480s)
   dance = each(first_plate, pair, trio, quartet)
-  tab = open_plate(dance)
+  tab = open_plate(dance.title)
   lead(tab, dance.route)
   expect_parade(tab, dance)
 }
 
 test "the parade goes by the file as it stands" {
   set_time_limit(120s)
-  tab = open_plate(swapped_pair)
+  tab = open_plate(swapped_pair.title)
   tab.click("Let Marisol lead")
   lead(tab, swapped_pair.route)
   expect_parade(tab, swapped_pair)
@@ -157,7 +143,7 @@ test "the parade goes by the file as it stands" {
 
 test "a way that was taken back is left out of the parade" {
   set_time_limit(120s)
-  tab = open_plate(pair)
+  tab = open_plate(pair.title)
   lead(tab, "eeneswnnneeeennen")
   wait(4s)
   (key, presses, kept) = each(("z", 15, 2), ("r", 1, 0))
@@ -168,7 +154,7 @@ test "a way that was taken back is left out of the parade" {
 
 test "a saved route can be watched again after a reload" {
   set_time_limit(120s)
-  tab = open_plate(pair)
+  tab = open_plate(pair.title)
   lead(tab, pair.route)
   tab.reload()
   tab.click("Watch again")
@@ -177,7 +163,7 @@ test "a saved route can be watched again after a reload" {
 
 test "with reduced motion, the parade waits until it's asked for" {
   set_time_limit(120s)
-  tab = open_plate(pair)
+  tab = open_plate(pair.title)
   tab.set_reduced_motion(true)
   lead(tab, pair.route)
   expect not becomes_true(4s, () => tab.count(css(".dancer")) > 0)

@@ -1,8 +1,7 @@
-import json
 import test_tabs { BoundingBox, BrowserTab, css, open_tab, wait }
 import ./folio { Folio }
 import ./plates { plates }
-import ./playing { beat, lead, pose_of, status, turn_to }
+import ./playing { beat, lead, letters, open_plate, pose_of, status, store_save, stored_save }
 import ./rules/dancers { Dancer, Pose }
 import ./rules/grades { Grade }
 import ./rules/grid { Direction, Square }
@@ -13,14 +12,12 @@ with test_tabs
 
 // Leads the file along a route, and then tries a step that has to leave everything as it was.
 fn refused(title: Str, route: Str, attempt: Str) -> BrowserTab {
-  tab = open_tab("/")
-  tab.set_frame_rate(10)
-  turn_to(tab, title)
+  tab = open_plate(title)
   lead(tab, route)
-  (before, saved) = (resting_file(tab), tab.stored(:local, "low-wires"))
+  (before, saved) = (resting_file(tab), stored_save(tab))
   lead(tab, attempt)
   expect beat(tab) == route.size + 1
-  expect resting_file(tab) == before and tab.stored(:local, "low-wires") == saved
+  expect resting_file(tab) == before and stored_save(tab) == saved
   tab
 }
 
@@ -171,8 +168,7 @@ fn expect_nothing_hidden(tab: BrowserTab) {
 test "no refusal on any plate hides a dancer, a height or the road, or faces the wrong way" {
   set_time_limit(480s)
   index = each(0..plates.size)
-  tab = open_tab("/")
-  turn_to(tab, plates[index].title)
+  tab = open_plate(plates[index].title)
   expect_every_refusal_shown(tab, :plate(index))
 }
 
@@ -187,11 +183,10 @@ fn expect_every_refusal_shown(tab: BrowserTab, folio: Folio) {
   tab.resize(390, 800)
   puzzles = folio.open().puzzle.by_leader().values()
   for (procession, direction) in puzzles.flat_map(puzzle => every_refusal(puzzle.opening)) {
-    route = json.encode(procession.route().map(way => Text(way.name)))
-    routes = `"routes":{"` + folio.key() + `":` + route + "}"
-    leaders = `"leaders":{"` + folio.key() + `":"` + procession.leader().name + `"}`
-    tab.store(:local, "low-wires", "\{{routes},{leaders}}")
-    lead(tab, direction.name[..1])
+    store_save(tab, routes: [(folio.key(), letters(procession.route()))], leaders: [
+      (folio.key(), procession.leader().name),
+    ])
+    lead(tab, letters([direction]))
     blamed = procession.too_tall(direction)
     expect tab.texts(css(".sketch")).sorted()
       == blamed.map(it => Text(cast.name(it.dancer))).sorted()

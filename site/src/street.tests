@@ -1,11 +1,12 @@
 import ./art/wiring { height_areas }
+import ./playing { numbers }
 import ./refusal { every_refusal, sketch_areas }
 import ./rules/grades { Grade }
 import ./rules/level { Level }
 import ./town/streets { lay_out }
 
 fn frame(level: Level) -> Area {
-  box = projection.view_box(level).words().list().filter_map(number => number.to_float())
+  box = numbers(projection.view_box(level))
   Area { left: box[0], top: box[1], right: box[0] + box[2], bottom: box[1] + box[3] }
 }
 

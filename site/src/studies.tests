@@ -1,25 +1,12 @@
-import test_tabs { BrowserTab, css, open_tab, wait }
-import ./playing { beat, drawn_at, file, lead, open_folio, spot, status, turn_to, turn_to_street }
+import test_tabs { css, open_tab, wait }
+import ./playing {
+  beat, drawn_at, file, hinted_steps, lead, open_folio, open_plate, quickest, spot, status, turn_to,
+  turn_to_street,
+}
 
 with test_tabs
 
 const plate_v = "The Sea Fan’s Sweep"
-
-fn open_plate(title: Str) -> BrowserTab {
-  tab = open_tab("/")
-  tab.set_frame_rate(10)
-  turn_to(tab, title)
-  tab
-}
-
-fn hinted_steps(tab: BrowserTab) -> Int {
-  tab.click("Hint")
-  status(tab).words().list().filter_map(word => word.to_int())[0]
-}
-
-fn quickest(beats: Int) -> Text {
-  "Everyone is through in {beats} beats, and nobody changed a step. There’s no quicker way."
-}
 
 test "the picture, the margin, the count, Hint and the finish go by the new leader" {
   tab = open_plate(plate_v)

@@ -1,15 +1,16 @@
 import random
 import test_tabs { BrowserTab, css, wait }
 import ./plates { plates }
-import ./playing { beat, file, lead, letters, open_folio, open_touch_screen, status, turn_to }
+import ./playing {
+  beat, directions, file, lead, letters, open_folio, open_touch_screen, status, turn_to,
+}
 import ./rules/grid { Direction }
 
 with test_tabs
 
 // Taps the road's arrow for each of the letters n, e, s and w.
 fn tap_arrows(tab: BrowserTab, route: Str, pace: Duration) {
-  for letter in route.bytes {
-    way = Direction.all.first_where(it => it.name[0] == letter) else panic("that's no direction")
+  for way in directions(route) {
     tab.tap(css(".next.{way.name} g"))
     wait(pace)
   }

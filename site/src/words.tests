@@ -1,11 +1,10 @@
 import test_tabs { css, open_tab }
-import ./playing { beat, lead, status, turn_to }
+import ./playing { beat, lead, open_plate, quickest, status, stored_save }
 
 with test_tabs
 
 test "a dead end has no arrow, and Hint says how far back the way is" {
-  tab = open_tab("/")
-  turn_to(tab, "Hummingbird Corner")
+  tab = open_plate("Hummingbird Corner")
   lead(tab, "eeneswwww")
   expect beat(tab) == 10 and tab.count(css(".next")) == 0
   expect status(tab) == "The street ends here. Undo, and take another turning."
@@ -14,8 +13,7 @@ test "a dead end has no arrow, and Hint says how far back the way is" {
 }
 
 test "everyone who's under a wire is named, from the leader back" {
-  tab = open_tab("/")
-  turn_to(tab, "The Long Bow")
+  tab = open_plate("The Long Bow")
   lead(tab, "eeseeenennwwnne")
   expect beat(tab) == 16
   expect status(tab)
@@ -23,15 +21,13 @@ test "everyone who's under a wire is named, from the leader back" {
 }
 
 test "at the arch, a hint or a step changes neither the commentary nor the save" {
-  tab = open_tab("/")
-  turn_to(tab, "The Four Bridges")
+  tab = open_plate("The Four Bridges")
   lead(tab, "nnnneeseeneeesswsseeeene")
-  saved = tab.stored(:local, "low-wires")
+  saved = stored_save(tab)
   for key in ["h", "down"] {
     tab.press(key)
-    expect status(tab)
-      == "Everyone is through in 25 beats, and nobody changed a step. There’s no quicker way."
-    expect tab.stored(:local, "low-wires") == saved
+    expect status(tab) == quickest(25)
+    expect stored_save(tab) == saved
   }
 }
 

@@ -1,8 +1,8 @@
 // The rules count only the beat. This films each dance in the parade, and holds every frame up to
 // the wires, on each step that those wires would allow.
-import test_tabs { BrowserTab, css, open_tab, wait }
+import test_tabs { BrowserTab, css, wait }
 import ../plates { plates }
-import ../playing { lead, turn_to }
+import ../playing { first_plate_with, lead, letters, open_plate, whole }
 import ../rules/dancers { Beat, Dancer }
 import ../rules/grid { Direction, Square }
 import ../rules/level { Level }
@@ -23,13 +23,12 @@ const wire_reach = 1.5
 
 data Frame { beat: Beat, share: F64, skyline: List<Point> }
 
-fn whole(number: F64) -> Int { number.floor().to_int() else panic("it should be a number") }
-
 // The highest point in each narrow strip of an outline.
 fn skyline(points: [Point]) -> List<Point> {
   var highest = Map<Int, Point>()
   for at in points {
-    if at.y < (highest.get(whole(at.x))?.y else 0.0) { highest[whole(at.x)] = at }
+    strip = whole(at.x.floor())
+    if at.y < (highest.get(strip)?.y else 0.0) { highest[strip] = at }
   }
 
   highest.values()
@@ -43,18 +42,15 @@ fn is_showing(tab: BrowserTab, parade: Procession, moment: F64) -> Bool {
 
 // One cycle of a dancer's wings and body. The legs are lower than any wire.
 fn film(dancer: Dancer) -> List<Frame> {
-  plate = plates.first_where(plate => plate.puzzle.opening.level.troupe.has(dancer))
-    else panic("everyone dances somewhere")
-  tab = open_tab("/")
-  tab.set_frame_rate(50)
-  turn_to(tab, plate.title)
-  for direction in plate.puzzle.solution.route() { lead(tab, direction.name[..1]) }
+  plate = first_plate_with(dancer)
+  tab = open_plate(plate.title, frame_rate: 50)
+  lead(tab, letters(plate.puzzle.solution.route()))
   tab.click("Watch again")
 
   figure = ".dancer.{dancer.name} .figure"
   (wing, body) = (contents(tab, "{figure} > :first-child > g"), contents(tab, "{figure} .torso"))
   var frames = List<Frame>()
-  for count in 1..=whole(F64(dancer.cycle().size) / beats_per_frame) {
+  for count in 1..=whole((F64(dancer.cycle().size) / beats_per_frame).floor()) {
     wait(frame)
     var points = placed(tab, "{figure} .torso", body)
     for arm in ["{figure} > :nth-child(1)", "{figure} > :nth-child(2)"] {
@@ -64,7 +60,7 @@ fn film(dancer: Dancer) -> List<Frame> {
     moment = 1.0 + F64(count) * beats_per_frame
     expect is_showing(tab, plate.puzzle.solution, moment)
     frames.push(Frame {
-      beat: whole(moment),
+      beat: whole(moment.floor()),
       share: moment - moment.floor(),
       skyline: skyline(points),
     })

@@ -1,6 +1,5 @@
-import test_tabs { open_tab }
-import ../plates { plates }
-import ../playing { turn_to }
+import test_tabs
+import ../playing { first_plate_with, open_plate }
 import ../rules/dancers { Pose }
 import ./projection { drawn_height }
 import ./tracing { outline, reach }
@@ -9,10 +8,7 @@ with test_tabs
 
 // A dancer's outline in each of their poses, as the margin draws it.
 pub fn studies_of(dancer: Dancer) -> Map<Pose, List<Point>> {
-  plate = plates.first_where(plate => plate.puzzle.opening.level.troupe.has(dancer))
-    else panic("everyone dances somewhere")
-  tab = open_tab("/")
-  turn_to(tab, plate.title)
+  tab = open_plate(first_plate_with(dancer).title)
   var studies = Map<Pose, List<Point>>()
   for phase, pose in dancer.cycle() {
     if studies.has(pose) { continue }

@@ -3,6 +3,7 @@
 // This knows only the SVG that the figures and wires use, and panics at anything else.
 import math { pi }
 import test_tabs { BrowserTab, css }
+import ../playing { numbers, transform_of }
 import ./projection { Point, point }
 
 const points_per_stroke = 32
@@ -23,12 +24,8 @@ pub fn contents(tab: BrowserTab, selector: Str) -> List<Point> {
 
 pub fn placed(tab: BrowserTab, selector: Str, take unplaced: List<Point>) -> List<Point> {
   var points = unplaced
-  transform = tab.attribute(css(selector), "transform") else ""
-  for step in transform.split(')').list().reversed() {
-    if step.trim().cut('(') is (name, some(arguments)) {
-      values = numbers(arguments)
-      points = points.map(at => transformed(at, name, values))
-    }
+  for (name, values) in transform_of(tab, selector).reversed() {
+    points = points.map(at => transformed(at, name, values))
   }
 
   points
@@ -95,10 +92,6 @@ fn commands(path: Str) -> List<(Text, List<F64>)> {
   }
 
   lines.trim().lines().map(command => (Text(command[..1]), numbers(command[1..])))
-}
-
-fn numbers(text: Str) -> List<F64> {
-  text.words().list().map(word => word.to_float() else panic("this number can't be read"))
 }
 
 fn shifted(at: Point, x: F64, y: F64) -> Point { point(at.x + x, at.y + y) }

@@ -1,6 +1,6 @@
 import test_tabs { css, open_tab, wait }
 import ../plates { plates }
-import ../playing { drawn_at, lead, spot, turn_to }
+import ../playing { drawn_at, lead, open_plate, spot }
 import ../rules/dancers { Dancer }
 import ../town/stringing { samplers }
 import ./figure { studies_of }
@@ -69,9 +69,7 @@ fn misdrawn_squares(level: Level, pose: Pose, figure: [Point]) -> List<Square> {
 
 test "in the street, a bow passes just under the wire at 3.3 m on Plate VIII" with test_tabs {
   (name, further) = each(("anselm", ""), ("imani", "e"))
-  tab = open_tab("/")
-  tab.set_frame_rate(10)
-  turn_to(tab, "The Long Bow")
+  tab = open_plate("The Long Bow")
   lead(tab, "eeseeenennwwwwnnnees{further}")
   expect drawn_at(tab, name) == spot(5, 2)
   height = reach(outline(tab, ".dancer.{name} > g"))
@@ -92,8 +90,7 @@ test "on the screen, dancers and wires have the same scale" with test_tabs {
 
 test "Odile's crest is already low when it gets to the wire, ahead of her stilts" with test_tabs {
   set_time_limit(120s)
-  tab = open_tab("/")
-  turn_to(tab, "The Four Bridges")
+  tab = open_plate("The Four Bridges")
   lead(tab, "nnnnees")
   wait(2s)
   tab.set_frame_rate(100)
