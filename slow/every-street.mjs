@@ -3,17 +3,14 @@
 // each leader. Run it as:
 //   stet build && SITE=site/tmp/site slow/every-street.mjs
 import assert from "node:assert/strict";
-import { withPage } from "../test/chromium.mjs";
+import { instant, withPage } from "../test/playing.mjs";
 
-const arrows = { north: "ArrowUp", east: "ArrowRight", south: "ArrowDown", west: "ArrowLeft" };
 const [openings, changes, steps] = [[], [], []];
 
 async function takeThreeSteps(page, street) {
   for (let beat = 2; beat <= 4; beat++) {
-    await page.timeKey("h");
-    const [, way] = (await page.text(".controls [role=status]")).match(/^Go (\w+)/);
-    steps.push([await page.timeKey(arrows[way]), street]);
-    assert.equal(await page.text(".beat b"), `${beat}`);
+    steps.push([await page.timeHintedStep(), street]);
+    assert.equal(await page.beat(), beat);
   }
 }
 
@@ -27,9 +24,9 @@ async function dance(grade) {
       await takeThreeSteps(page, street);
       for (const label of await page.evaluate(`[...document.querySelectorAll(".lead button")].map((it) => it.textContent)`)) {
         const leader = label.split(" ")[1];
-        await page.timeKey("r");
+        await page.press("r");
         changes.push([await page.timeLeader(leader), street]);
-        assert.equal(await page.text(".controls [role=status]"), `${leader} leads.`);
+        assert.equal(await page.status(), `${leader} leads.`);
         await takeThreeSteps(page, `${street} behind ${leader}`);
       }
     }
@@ -37,7 +34,7 @@ async function dance(grade) {
 }
 
 for (const grade of ["Gentle", "Lively", "Grand"]) await dance(grade);
-for (const [what, times, limit] of [["openings", openings, 1000], ["changes of leader", changes, 200], ["steps", steps, 200]]) {
+for (const [what, times, limit] of [["openings", openings, 1000], ["changes of leader", changes, instant], ["steps", steps, instant]]) {
   times.sort(([one], [other]) => other - one);
   console.log(`The slowest ${what}:`, times.slice(0, 12).map(([time, street]) => `${street}, ${time.toFixed(0)} ms`));
   assert.ok(times[0][0] < limit);

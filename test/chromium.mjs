@@ -38,7 +38,7 @@ function connect(browser) {
   };
 }
 
-export async function withPage(use) {
+export async function withTab(use) {
   const server = await serveSite();
   const profile = await mkdtemp(join(tmpdir(), "low-wires-"));
   const flags = ["--headless", "--remote-debugging-pipe", `--user-data-dir=${profile}`];
@@ -54,18 +54,14 @@ export async function withPage(use) {
     const evaluate = async (expression) =>
       (await send("Runtime.evaluate", { expression, awaitPromise: true, returnByValue: true })).result.value;
     const text = (selector) => evaluate(`document.querySelector("${selector}")?.textContent`);
-    const load = async (query = "") => {
-      await send("Page.navigate", { url: `http://127.0.0.1:${server.address().port}/${query}` });
-      while (!(await text(".beat b")));
-    };
+    const visit = (query) => send("Page.navigate", { url: `http://127.0.0.1:${server.address().port}/${query}` });
+    const resize = (width, height, { mobile = false, deviceScaleFactor = 1 } = {}) =>
+      send("Emulation.setDeviceMetricsOverride", { width, height, deviceScaleFactor, mobile });
+    const setMedia = (media) =>
+      send("Emulation.setEmulatedMedia", { features: Object.entries(media).map(([name, value]) => ({ name, value })) });
 
-    // Opens a plate with a saved route, which is written in the letters n, e, s and w.
-    const open = async (numeral, route) => {
-      const names = { n: "north", e: "east", s: "south", w: "west" };
-      const notes = { bookmark: numeral, routes: { [numeral]: [...route].map((way) => names[way]) } };
-      await evaluate(`localStorage.setItem("low-wires", '${JSON.stringify(notes)}')`);
-      await load();
-    };
+    // Runs this code in the page, and waits for the next frame.
+    const run = (code) => evaluate(`${code}; new Promise(requestAnimationFrame)`);
 
     // How many milliseconds it is from running this code to the next frame.
     const time = (code) =>
@@ -75,12 +71,8 @@ export async function withPage(use) {
         await new Promise(requestAnimationFrame);
         return performance.now() - start;
       })()`);
-    const timeKey = (key) =>
-      time(`document.querySelector("main").dispatchEvent(new KeyboardEvent("keydown", { key: "${key}", bubbles: true }))`);
-    const timeLeader = (name) => time(`document.querySelector(".wears-${name.toLowerCase()} .lead button").click()`);
 
-    await load();
-    await use({ send, evaluate, text, load, open, time, timeKey, timeLeader });
+    await use({ send, evaluate, text, visit, resize, setMedia, run, time });
   } finally {
     browser.stdio[3].end();
     await once(browser, "exit");

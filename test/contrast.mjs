@@ -2,7 +2,7 @@
 // A system's high-contrast colors replace the page's own, but not those inside a drawing. So this
 // goes by the pixels, and measures what each thing adds to a picture of the window.
 import assert from "node:assert/strict";
-import { withPage } from "./chromium.mjs";
+import { withPage } from "./playing.mjs";
 
 // These are WCAG's least contrasts.
 const forText = 4.5;
@@ -65,16 +65,15 @@ await withPage(async (page) => {
 
   const legible = async (selector, least) => (await contrasts(selector)).filter((it) => it >= least).length;
 
-  await page.send("Emulation.setDeviceMetricsOverride", { width: 1100, height: 800, deviceScaleFactor: 2, mobile: false });
+  await page.resize(1100, 800, { deviceScaleFactor: 2 });
   for (const theme of ["dark", "light"]) {
-    const media = { "forced-colors": "active", "prefers-color-scheme": theme, "prefers-reduced-motion": "reduce" };
-    await page.send("Emulation.setEmulatedMedia", { features: Object.entries(media).map(([name, value]) => ({ name, value })) });
+    await page.setMedia({ "forced-colors": "active", "prefers-color-scheme": theme, "prefers-reduced-motion": "reduce" });
 
     // Odile has three poses, and Kwesi's follow.
     await page.open("II", "eeee");
     assert.deepEqual(await underlinedPoses(), [2, 4], theme);
     assert.equal(await legible(".chart text", forText), 2 + 12, theme);
-    await page.timeKey("ArrowUp");
+    await page.lead("n");
     assert.deepEqual(await underlinedPoses(), [3, 5], theme);
     await click("How to play");
     assert.deepEqual([await legible(".preface .wire", forText), await legible(".preface text", forText)], [1, 3], theme);
@@ -88,16 +87,16 @@ await withPage(async (page) => {
     }
 
     await check("dialog svg text, dialog .wire", forText);
-    for (const [key, route, refused] of [["III", "eeenw", "ArrowUp"], ["X", "nnnnneeses", "ArrowDown"], ["I", "eeeeen", "ArrowUp"]]) {
+    for (const [key, route, refused] of [["III", "eeenw", "n"], ["X", "nnnnneeses", "s"], ["I", "eeeeen", "n"]]) {
       await page.open(key, route);
-      await page.timeKey(refused);
+      await page.lead(refused);
       await check("svg text, .wire", forText);
       await check("[aria-current]", forLines, `it.removeAttribute("aria-current")`);
       await check(".too-tall", forLines, `it.classList.remove("too-tall")`);
     }
 
-    await page.open("gentle-1", "");
-    await page.timeKey("h");
+    await page.open("gentle-1");
+    await page.press("h");
     await check(".hinted", forLines, `it.classList.remove("hinted")`);
     await click("All plates");
     await check(".grade.open", forLines, `it.classList.remove("open")`);

@@ -1,7 +1,7 @@
 #!/usr/bin/env node
 // Where the commentary's lines break depends on the window, so this tries many widths.
 import assert from "node:assert/strict";
-import { withPage } from "./chromium.mjs";
+import { withPage } from "./playing.mjs";
 
 const linesOfEachHeight = String.raw`(() => {
   const status = document.querySelector(".controls [role=status]");
@@ -16,10 +16,9 @@ const linesOfEachHeight = String.raw`(() => {
 
 await withPage(async (page) => {
   await page.open("X", "nnnnneeses");
-  await page.send("Input.dispatchKeyEvent", { type: "keyDown", key: "ArrowDown" });
-  await page.evaluate("new Promise(requestAnimationFrame)");
+  await page.lead("s");
   for (let width = 320; width <= 1920; width += 10) {
-    await page.send("Emulation.setDeviceMetricsOverride", { width, height: 800, deviceScaleFactor: 1, mobile: false });
+    await page.resize(width, 800);
     assert.deepEqual(await page.evaluate(linesOfEachHeight), [1, 1, 1, 1, 1, 1], `${width} pixels wide`);
   }
 });

@@ -1,6 +1,6 @@
 #!/usr/bin/env node
 import assert from "node:assert/strict";
-import { withPage } from "./chromium.mjs";
+import { withPage } from "./playing.mjs";
 
 const [alt, ctrl] = [1, 2];
 const places = ["KeyZ", "KeyR", "KeyH"];
@@ -42,8 +42,8 @@ await withPage(async (page) => {
     await page.open("I", "ee");
     await page.send("Input.dispatchKeyEvent", { type: "keyDown", key, code, modifiers });
     await page.evaluate("new Promise(requestAnimationFrame)");
-    if ((await page.text(".controls [role=status]")).startsWith("Go east")) return "hint";
-    return { 1: "start over", 2: "undo", 3: "nothing" }[await page.text(".beat b")];
+    if ((await page.status()).startsWith("Go east")) return "hint";
+    return { 1: "start over", 2: "undo", 3: "nothing" }[await page.beat()];
   }
 
   for (const [layout, typed] of Object.entries(withoutLatin)) {

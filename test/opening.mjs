@@ -2,10 +2,9 @@
 // These are the streets that slow/every-street.mjs finds slowest to open, and slowest to step on.
 // A step is timed for a player who has finished every street, since it saves all of that.
 import assert from "node:assert/strict";
-import { withPage } from "./chromium.mjs";
+import { instant, leastOfThree, withPage } from "./playing.mjs";
 
 const streets = ["grand-821", "grand-110", "grand-759", "grand-770", "grand-148", "lively-959"];
-const arrows = { north: "ArrowUp", east: "ArrowRight", south: "ArrowDown", west: "ArrowLeft" };
 
 const finishAllBut = (street) => `{
   const notes = { routes: {}, best_beats: {} };
@@ -26,23 +25,20 @@ await withPage(async (page) => {
   }
 
   for (const street of streets) {
-    // A busy machine can only add to a time, so the least of a few is the one that counts.
-    let [opening, step] = [Infinity, Infinity];
-    for (let tries = 0; tries < 3; tries++) {
+    const [opening, step] = await leastOfThree(async () => {
       await page.evaluate("localStorage.clear()");
       await visit(street);
-      opening = Math.min(opening, await page.evaluate("new Promise(requestAnimationFrame).then(() => performance.now())"));
+      const opened = await page.evaluate("new Promise(requestAnimationFrame).then(() => performance.now())");
 
       await page.evaluate(finishAllBut(street));
       await visit(street);
-      await page.timeKey("h");
-      const [, way] = (await page.text(".controls [role=status]")).match(/^Go (\w+)/);
-      step = Math.min(step, await page.timeKey(arrows[way]));
-      assert.equal(await page.text(".beat b"), "2");
-    }
+      const stepped = await page.timeHintedStep();
+      assert.equal(await page.beat(), 2);
+      return [opened, stepped];
+    });
 
     const report = `${street} opened from its address in ${opening.toFixed(0)} ms, and a step took ${step.toFixed(0)} ms.`;
     console.log(report);
-    assert.ok(opening < 1000 && step < 200, report);
+    assert.ok(opening < 1000 && step < instant, report);
   }
 });

@@ -2,7 +2,7 @@
 // In any upright window from 360 by 553 up, the street, the controls and three lines of commentary
 // are in sight together. This tries the corners of each layout, and windows drawn from between them.
 import assert from "node:assert/strict";
-import { withPage } from "./chromium.mjs";
+import { withPage } from "./playing.mjs";
 
 const windows = [[360, 553], [553, 553], [360, 720], [360, 721], [640, 640], [640, 721], [641, 641], [689, 689], [993, 993]];
 for (let i = 1; i <= 15; i++) {
@@ -10,17 +10,17 @@ for (let i = 1; i <= 15; i++) {
   windows.push([width, Math.max(width, 553) + ((i * 53) % 250)]);
 }
 
-// Each game is the keys that lead to one commentary after another. H is Hint, and * is the rest of
-// the way, by hints. Plate X's refusal is the longest, and the Grand streets' headings are.
+// Each game is the turns that lead to one commentary after another. A turn is a route, or "Hint",
+// "Start over" or "Finish", which goes the rest of the way by hints. Plate X's refusal is the
+// longest, and the Grand streets' headings are.
 const games = [
-  ["I", "", "eeeeenn", "H", "R", "*"],
+  ["I", "", "eeeeenn", "Hint", "Start over", "Finish"],
   ["X", "", "nnnnneesess"],
-  ["XII", "", "H"],
-  ["grand-155", "", "H"],
-  ["grand-875", "", "H"],
-  ["lively-998", "", "*"],
+  ["XII", "", "Hint"],
+  ["grand-155", "", "Hint"],
+  ["grand-875", "", "Hint"],
+  ["lively-998", "", "Finish"],
 ];
-const keys = { n: "ArrowUp", e: "ArrowRight", s: "ArrowDown", w: "ArrowLeft", H: "h", R: "r" };
 
 function measure(width, height) {
   const boxes = (selector) => [...document.querySelectorAll(selector)].map((it) => it.getBoundingClientRect());
@@ -39,27 +39,25 @@ function measure(width, height) {
 }
 
 await withPage(async (page) => {
-  const status = () => page.text(".controls [role=status]");
-  async function play(key) {
-    if (key !== "*") return page.timeKey(keys[key]);
-    while (!(await status()).startsWith("Everyone")) {
-      await play("H");
-      await play((await status()).match(/^Go (\w)/)[1]);
-    }
+  async function play(turn) {
+    if (turn === "Hint") return page.press("h");
+    if (turn === "Start over") return page.press("r");
+    if (turn !== "Finish") return page.lead(turn);
+    while (!(await page.status()).startsWith("Everyone")) await page.lead(await page.hintedStep());
   }
 
-  await page.send("Emulation.setEmulatedMedia", { features: [{ name: "prefers-reduced-motion", value: "reduce" }] });
+  await page.setMedia({ "prefers-reduced-motion": "reduce" });
 
   // A touch screen's buttons are larger, and a mouse's scroll bar takes some of the width.
   for (const mobile of [true, false]) {
     await page.send("Emulation.setTouchEmulationEnabled", { enabled: mobile });
     for (const [key, ...turns] of games) {
       const places = [];
-      await page.open(key, "");
+      await page.open(key);
       for (const turn of turns) {
-        for (const letter of turn) await play(letter);
+        await play(turn);
         for (const [i, [width, height]] of windows.entries()) {
-          await page.send("Emulation.setDeviceMetricsOverride", { width, height, deviceScaleFactor: 1, mobile });
+          await page.resize(width, height, { mobile });
           const seen = await page.evaluate(`(${measure})(${width}, ${height})`);
           const where = `at ${width} by ${height}, with a ${mobile ? "touch screen" : "mouse"}, on ${key} after "${turn}"`;
           assert.ok(seen.overflow <= 0, `${Math.ceil(seen.overflow)} pixels are out of sight ${where}`);
