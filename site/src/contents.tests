@@ -27,20 +27,6 @@ test "the list opens any plate, and keys don't move the file behind it" {
   expect beat(tab) == 2
 }
 
-test "a follower who wouldn't clear is the one who's shown" {
-  tab = open_plate("Slack Wire Street")
-  lead(tab, "eneenn")
-  expect status(tab)
-    == "Marisol would be standing tall at 4.0 m, where the wire hangs at 2.9 m. Try another way."
-
-  // Marisol now sweeps under a wire on beat 20, but Imani is tall on beat 21.
-  lead(tab, "sseennwwsseennnn")
-  expect tab.texts(css(".sketch")) == ["Imani"]
-  expect status(tab)
-    == "Imani would be standing tall at 4.0 m, where the wire hangs at 2.9 m. "
-      + "Undo, and come to it on another beat."
-}
-
 fn finish(tab: BrowserTab, grade: Grade, number: Int) {
   turn_to_street(tab, grade.title, number)
   lead(tab, letters(streets.lay_out(grade, number).puzzle.solution.route()))
@@ -121,19 +107,6 @@ test "a finished street offers the next number, and the last one offers the list
   tab.click("On to Gentle 999")
   expect open_folio(tab) == "Gentle 999" and beat(tab) == 1
   finish(tab, :gentle, 999)
-  tab.click("On to the list")
-  expect tab.is_focused("Dance Gentle 1")
-}
-
-test "a browser that was saved before there were new streets opens as it was left" {
-  tab = open_tab("/")
-  last_lap = letters(plates[11].puzzle.solution.route())
-  store_save(tab, "II", routes: [("XII", last_lap), ("II", "eeee")], best_beats: [("XII", 48)])
-  tab.reload()
-  expect open_folio(tab) == "Plate II" and beat(tab) == 5
-  tab.click("All plates")
-  expect tab.texts(css(".standing"))[11] == "✦ Danced in 48, the fewest"
-  tab.click(css(".entry i", text: "Last Lap"))
   tab.click("On to the list")
   expect tab.is_focused("Dance Gentle 1")
 }

@@ -2,15 +2,32 @@ import random
 import test_tabs { BrowserTab, css, open_tab }
 import ./plates { plates }
 import ./playing { lead, letters, open_plate, status, turn_to }
-import ./rules/grid { Direction, Square }
-import ./rules/roads
+import ./rules/grid { Direction }
+import ./rules/roads { distances_by_every_road }
+
+with test_tabs
 
 const no_road = "No road from here reaches one in time."
 const no_promise = "Being in time for one wire doesn’t promise a way home."
 
 fn advice(tab: BrowserTab, mark: Str) -> Text { tab.texts(css(".key .needs-{mark}")).join(" ") }
 
-test "the count names only the distances that a road can give" with test_tabs {
+test "the count shows how far off a low wire has to be" {
+  tab = open_tab("/")
+  expect tab.texts(css(".column.needs-bow")) == ["2"]
+  expect tab.texts(css(".key li"))
+    == ["A high wire. Anyone passes, on any beat.", "Needs a bow. The timing is right in 2 steps."]
+
+  // Kwesi is a square behind, so he bows two, six and ten squares ahead of Odile.
+  expect tab.attribute(css(".contour.wears-kwesi polyline"), "points")
+    == "69,0 92,8 115,0 138,0 161,0 184,8 207,0 230,0 253,0 276,8 299,0 322,0"
+  lead(tab, "eee")
+  expect tab.count(css(".column.needs-bow")) == 0
+  expect tab.texts(css(".key .needs-bow"))
+    == ["Needs a bow. No road from here reaches one in time."]
+}
+
+test "the count names only the distances that a road can give" {
   set_time_limit(120s)
   (title, route, mark, words) = each(
     ("Beside the Pole", "", "bow", "The timing is right in 2 steps."),
@@ -30,7 +47,7 @@ test "the count names only the distances that a road can give" with test_tabs {
 // Everything that the count says under its chart, in order.
 fn lines(tab: BrowserTab) -> List<Text> { tab.texts(css(".count li, .count p")) }
 
-test "a distance that leads nowhere isn't given as advice" with test_tabs {
+test "a distance that leads nowhere isn't given as advice" {
   tab = open_tab("/?street=grand-1")
   expect advice(tab, "bow") == "Needs a bow. The timing is right in 3 or 13 steps."
   expect lines(tab).last() == no_promise
@@ -40,7 +57,7 @@ test "a distance that leads nowhere isn't given as advice" with test_tabs {
   expect advice(tab, "bow") == "Needs a bow. {no_road}" and not lines(tab).has(no_promise)
 }
 
-test "the count says once that it promises no way home, and not after the arch" with test_tabs {
+test "the count says once that it promises no way home, and not after the arch" {
   tab = open_tab("/")
   expect lines(tab)[1..] == ["Needs a bow. The timing is right in 2 steps.", no_promise]
   lead(tab, "eeeeeeennnwwn")
@@ -53,7 +70,7 @@ test "the count says once that it promises no way home, and not after the arch" 
   ]
 }
 
-test "the count follows a step past the last turning, and its undo" with test_tabs {
+test "the count follows a step past the last turning, and its undo" {
   tab = open_tab("/")
   tab.click("Next plate")
   lead(tab, "eeee")
@@ -64,13 +81,12 @@ test "the count follows a step past the last turning, and its undo" with test_ta
   expect advice(tab, "bow") == "Needs a bow. The timing is right in 10 or 34 steps."
 }
 
-test "a file that can't time a sweep is told so, whatever the roads" with test_tabs {
+test "a file that can't time a sweep is told so, whatever the roads" {
   tab = open_plate("The Four Bridges")
   expect advice(tab, "sweep") == "Needs a sweep, which this file can’t time."
 }
 
-test "a mark that can't be timed comes before the caution, and still says so at the arch"
-    with test_tabs {
+test "a mark that can't be timed comes before the caution, and still says so at the arch" {
   tab = open_plate("The Four Bridges")
   cannot_time = "Needs a sweep, which this file can’t time."
   expect lines(tab)
@@ -79,7 +95,7 @@ test "a mark that can't be timed comes before the caution, and still says so at 
   expect lines(tab) == ["Needs a bow.", cannot_time]
 }
 
-test "once the leader has arrived, the count only explains the marks" with test_tabs {
+test "once the leader has arrived, the count only explains the marks" {
   tab = open_tab("/")
   lead(tab, "eeeeeeennnwwn")
   expect tab.texts(css(".key li")) == ["A high wire. Anyone passes, on any beat.", "Needs a bow."]
@@ -88,86 +104,8 @@ test "once the leader has arrived, the count only explains the marks" with test_
   expect advice(tab, "bow") == "Needs a bow. {no_road}" and tab.count(css(".chart")) == 1
 }
 
-// No plate's count ever names a distance this great.
-const horizon = 200
-
-// Moves every file that there could be by hand, a beat at a time, and leaves none out.
-fn distances_by_every_road(from: Procession, needed: Pose) -> List<Int> {
-  (level, troupe) = (from.level, from.level.troupe)
-  (lowest, highest) = if needed == :bow { (321, 400) } else { (241, 320) }
-  var files = Set.of([from.stances().map(stance => stance.square)]), found = List<Int>()
-  for steps in 1..=horizon {
-    beat = from.beat() + steps
-    var moved = Set<List<Square>>()
-    for file in files {
-      for direction in Direction.all {
-        ahead = file[0].toward(direction)
-        if file[0] == level.gate or ahead == file[1] or not level.is_street(ahead) { continue }
-        next = [ahead] + file[..file.size - 1]
-        clearing = List.filled_by(next.size, i => level.clears(troupe[i].pose_on(beat), next[i]))
-        if not clearing.has(false) { _ = moved.add(next) }
-      }
-    }
-
-    files = moved
-    heights = List.filled_by(troupe.size, i => troupe[i].pose_on(beat + i).height)
-    if heights.all(height => height < lowest)
-        and files.any(file => lowest <= (level.headroom(file[0]) else 0) <= highest) {
-      found.push(steps)
-    }
-
-    if found.size == 2 { break }
-  }
-
-  found
-}
-
-test "wherever a player has wandered, the count agrees with trying every road" (
-  plate: u8,
-  wandering: List<[Direction; 12]>,
-) {
-  set_time_limit(120s)
-  var procession = plates[Int(plate) % plates.size].puzzle.opening
-  for stretch in wandering {
-    for direction in stretch { _ = procession.step(direction) }
-  }
-
-  for needed in [Pose.bow, :sweep] {
-    expect roads.distances(procession, needed) == distances_by_every_road(procession, needed)
-  }
-}
-
-test "on every beat of every solution, the count agrees with trying every road" {
-  set_time_limit(120s)
-  var procession = plates[each(0..plates.size)].puzzle.solution
-  for _ in 0..procession.beat() {
-    for needed in [Pose.bow, :sweep] {
-      expect roads.distances(procession, needed) == distances_by_every_road(procession, needed)
-    }
-
-    procession.undo()
-  }
-}
-
-test "behind any other leader, the count agrees with trying every road" {
-  set_time_limit(120s)
-  usual = plates[each(0..plates.size)].puzzle
-  for leader, puzzle in usual.by_leader() {
-    if leader == usual.opening.leader() { continue }
-    var procession = copy puzzle.solution
-    for _ in 0..procession.beat() {
-      for needed in [Pose.bow, :sweep] {
-        expect roads.distances(procession, needed) == distances_by_every_road(procession, needed)
-      }
-
-      procession.undo()
-    }
-  }
-}
-
 // The words are worked out from the distances alone, so they can't tell whether there's a way home.
-test "wherever a player wanders, a distance is a timing, and comes with the caution"
-    with test_tabs {
+test "wherever a player wanders, a distance is a timing, and comes with the caution" {
   set_time_limit(120s)
   index = each(0..plates.size)
   tab = open_plate(plates[index].title)

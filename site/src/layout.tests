@@ -1,6 +1,6 @@
 import test_tabs { BoundingBox, BrowserTab, css, open_tab, wait }
 import ./plates { plates }
-import ./playing { lead, letters, open_touch_screen, status, turn_to, turn_to_street }
+import ./playing { beat, lead, letters, open_touch_screen, status, turn_to, turn_to_street }
 import ./town/streets { lay_out }
 
 with test_tabs
@@ -8,6 +8,14 @@ with test_tabs
 fn bottom(tab: BrowserTab, selector: Str) -> F64 {
   box = tab.bounding_box(css(selector))
   box.y + box.height
+}
+
+test "the largest plate fits a phone" {
+  tab = open_tab("/")
+  tab.resize(340, 700)
+  turn_to(tab, "Last Lap")
+  tab.click("Step north")
+  expect beat(tab) == 2 and not tab.overflows_horizontally(css("html"))
 }
 
 test "in half of a laptop's screen, the whole street is in sight" {

@@ -1,9 +1,7 @@
 import test_tabs { BrowserTab, becomes_true, css, open_tab, wait }
 import ./art/projection { center }
-import ./plates { plates }
-import ./playing {
-  beat, drawn_at, hinted_steps, lead, open_plate, position_of, quickest, spot, status,
-}
+import ./playing { beat, drawn_at, hinted_steps, lead, pose_of, position_of, spot, status }
+import ./rules/dancers { Pose }
 import ./rules/grades { Grade }
 import ./rules/grid { Square }
 import ./town/streets { lay_out }
@@ -11,6 +9,36 @@ import ./town/streets { lay_out }
 with test_tabs
 
 const first_solution = "eeeeeeennnwwn"
+
+test "each dancer in the street is drawn in their pose for the beat" {
+  tab = open_tab("/")
+  lead(tab, "eee")
+  wait(2s)
+  (name, pose) = each(("odile", Pose.tall), ("kwesi", Pose.bow), ("marisol", Pose.sweep))
+  expect pose_of(tab, ".dancer.{name}") == pose
+}
+
+test "dancers glide between squares, unless the player has asked for less motion" {
+  is_reduced = each(false, true)
+  tab = open_tab("/")
+  tab.set_reduced_motion(is_reduced)
+  lead(tab, "e")
+  wait(150ms)
+  midway = tab.attribute(css(".dancer.odile"), "transform")
+  expect midway != spot(2, 4) and (midway == spot(3, 4)) == is_reduced
+}
+
+test "the picture catches up with a player who changes their mind in mid-stride" {
+  tab = open_tab("/")
+  lead(tab, "eeeeeee")
+  wait(1s)
+  tab.press("z")
+  tab.press("z")
+  wait(50ms)
+  lead(tab, "n")
+  expect tab.attribute(css(".dancer.odile"), "transform") == spot(7, 4)
+  expect drawn_at(tab, "odile") == spot(7, 3) and drawn_at(tab, "kwesi") == spot(7, 4)
+}
 
 test "a solved plate is danced again from the start, without a pause" {
   set_time_limit(120s)
@@ -45,25 +73,6 @@ test "the parade stops for an undo, a fresh start or another plate" {
   for _ in 0..3 {
     expect beat(tab) == count and drawn_at(tab, "odile") == place
   }
-}
-
-test "a slower finish is told that there's a quicker one, and can't step on" {
-  tab = open_tab("/")
-  tab.click("Next plate")
-  lead(tab, "eeee{"nnwwssee".repeat(4)}eeeee" + "wn")
-  expect status(tab)
-    == "Everyone is through in 42 beats, and nobody changed a step. It can be danced in 18."
-}
-
-test "every plate can be played to its end" {
-  set_time_limit(120s)
-  index = each(0..plates.size)
-  solution = plates[index].puzzle.solution
-  tab = open_plate(plates[index].title)
-  for direction in solution.route() { tab.click(css(".next.{direction.name}")) }
-  expect status(tab) == quickest(solution.beat())
-  onward = plates.get(index + 1).map(next => "On to Plate {next.numeral}") else "On to the list"
-  expect tab.texts(css(".actions .primary")) == [onward]
 }
 
 test "at rest, a finished plate has nobody left outside the arch" {

@@ -3,8 +3,8 @@ import test_tabs { css, open_tab }
 import ./art/projection { center }
 import ./plates { plates }
 import ./playing {
-  beat, drawn_at, file, lead, letters, open_plate, quickest, spot, status, store_save, stored_save,
-  turn_to,
+  beat, drawn_at, file, lead, letters, open_folio, open_plate, quickest, spot, status, store_save,
+  stored_save, turn_to,
 }
 import ./rules/procession { Procession }
 
@@ -118,6 +118,19 @@ test "steps that couldn't be saved outlast another tab's save" {
   tab.set_storage_full(false)
   store_save(tab, "II")
   expect beat(tab) == 4
+}
+
+test "a browser that was saved before there were new streets opens as it was left" {
+  tab = open_tab("/")
+  last_lap = letters(plates[11].puzzle.solution.route())
+  store_save(tab, "II", routes: [("XII", last_lap), ("II", "eeee")], best_beats: [("XII", 48)])
+  tab.reload()
+  expect open_folio(tab) == "Plate II" and beat(tab) == 5
+  tab.click("All plates")
+  expect tab.texts(css(".standing"))[11] == "✦ Danced in 48, the fewest"
+  tab.click(css(".entry i", text: "Last Lap"))
+  tab.click("On to the list")
+  expect tab.is_focused("Dance Gentle 1")
 }
 
 test "a browser that was saved before leaders could change opens with the usual one" {

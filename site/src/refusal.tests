@@ -1,7 +1,9 @@
 import test_tabs { BoundingBox, BrowserTab, css, open_tab, wait }
 import ./folio { Folio }
 import ./plates { plates }
-import ./playing { beat, lead, letters, open_plate, pose_of, status, store_save, stored_save }
+import ./playing {
+  beat, drawn_at, lead, letters, open_plate, pose_of, spot, status, store_save, stored_save,
+}
 import ./rules/dancers { Dancer, Pose }
 import ./rules/grades { Grade }
 import ./rules/grid { Direction, Square }
@@ -43,6 +45,39 @@ fn expect_blamed(tab: BrowserTab, names: List<Text>) {
   expect tab.texts(css(".sketch")).sorted() == names.sorted()
   expect tab.count(css(".too-tall")) == names.size
   for name in names { expect tab.has_text(css(".too-tall h3"), name) }
+}
+
+test "a refused step says who wouldn't clear, and nobody moves" {
+  tab = open_tab("/")
+  lead(tab, "eeeeennn")
+  expect status(tab)
+    == "Odile would be standing tall at 4.0 m, where the wire hangs at 3.4 m. "
+      + "Undo, and come to it on another beat."
+  expect beat(tab) == 7 and drawn_at(tab, "odile") == spot(7, 3)
+}
+
+test "a refused step is sketched until the next move" {
+  tab = open_tab("/")
+  lead(tab, "eeeeenn")
+  expect tab.texts(css(".sketch")) == ["Odile"]
+  expect tab.attribute(css(".sketch .limit"), "d") == "M-40 -83.75h80"
+  expect tab.texts(css(".too-tall h3")) == ["1. Odile, as the Scarlet Ibis"]
+  tab.click("Undo")
+  expect tab.count(css(".sketch")) == 0 and tab.count(css(".too-tall")) == 0
+}
+
+test "a follower who wouldn't clear is the one who's shown" {
+  tab = open_plate("Slack Wire Street")
+  lead(tab, "eneenn")
+  expect status(tab)
+    == "Marisol would be standing tall at 4.0 m, where the wire hangs at 2.9 m. Try another way."
+
+  // Marisol now sweeps under a wire on beat 20, but Imani is tall on beat 21.
+  lead(tab, "sseennwwsseennnn")
+  expect tab.texts(css(".sketch")) == ["Imani"]
+  expect status(tab)
+    == "Imani would be standing tall at 4.0 m, where the wire hangs at 2.9 m. "
+      + "Undo, and come to it on another beat."
 }
 
 test "the last of four is blamed alone, far behind the leader" {

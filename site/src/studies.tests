@@ -8,6 +8,31 @@ with test_tabs
 
 const plate_v = "The Sea Fan’s Sweep"
 
+test "the margin studies each dancer's costume and steps, in the order of the file" {
+  tab = open_tab("/")
+  expect tab.texts(css(".study h3")) == [
+    "1. Odile, as the Scarlet Ibis",
+    "2. Kwesi, as the Blue Emperor",
+    "3. Marisol, as the Sea Fan",
+  ]
+  expect tab.texts(css(".wears-kwesi .cycle li")) == ["tall", "tall", "tall", "bow"]
+  expect tab.texts(css(".wears-marisol .cycle li")) == ["tall", "tall", "tall", "sweep", "sweep"]
+}
+
+test "the margin's words agree with each dancer's steps" {
+  (title, name, words, steps) = each(
+    ("Hummingbird Corner", "odile", "Bows on every third beat.", "tall tall bow"),
+    ("Hummingbird Corner", "teo", "Bows on every second beat.", "tall bow"),
+    ("Last Lap", "kwesi", "Bows on every fourth beat.", "tall tall tall bow"),
+    ("Last Lap", "marisol", "Sweeps low for two beats in five.", "tall tall tall sweep sweep"),
+    ("The Long Bow", "imani", "Rolls down and up again in four.", "tall bow sweep bow"),
+    ("The Long Bow", "anselm", "Sinks, holds and rises in six.", "tall tall bow sweep sweep bow"),
+  )
+  tab = open_plate(title)
+  expect tab.has_text(css(".study.wears-{name} p"), words)
+  expect tab.texts(css(".wears-{name} .cycle li")).join(" ") == steps
+}
+
 test "the picture, the margin, the count, Hint and the finish go by the new leader" {
   tab = open_plate(plate_v)
   expect tab.texts(css(".key .needs-bow")) == ["Needs a bow. The timing is right in 8 or 17 steps."]

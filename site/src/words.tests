@@ -3,6 +3,15 @@ import ./playing { beat, lead, open_plate, quickest, status, stored_save }
 
 with test_tabs
 
+test "a step off the street or back along the file is explained, and takes no beat" {
+  tab = open_tab("/")
+  lead(tab, "n")
+  expect status(tab) == "There’s no street to the north."
+  lead(tab, "w")
+  expect status(tab) == "The file never turns back on itself, but you can undo a step."
+  expect beat(tab) == 1
+}
+
 test "a dead end has no arrow, and Hint says how far back the way is" {
   tab = open_plate("Hummingbird Corner")
   lead(tab, "eeneswwww")
@@ -29,6 +38,14 @@ test "at the arch, a hint or a step changes neither the commentary nor the save"
     expect status(tab) == quickest(25)
     expect stored_save(tab) == saved
   }
+}
+
+test "the picture is described in words" {
+  tab = open_tab("/")
+  lead(tab, "e")
+  expect tab.attribute(css(".street"), "aria-label")
+    == "A Carnival street. The leader is at column 4, row 5, and the arch is at column 8, row 1. "
+      + "The road leads east, under a wire at 3.6\u{a0}m."
 }
 
 test "at a fork, the picture's description gives each way on" {

@@ -27,6 +27,14 @@ fn fits_facing_both_ways(figure: [Point], square: Square, wire: Wire) -> Bool {
   figure.all(at => [at.x, -at.x].all(x => gap_below(drawn, point(road.x + x, road.y + at.y)) > 0.0))
 }
 
+test "each wire is drawn at its height, and the squares under it are marked" with test_tabs {
+  tab = open_tab("/")
+  expect tab.texts(css(".crossing.needs-bow")) == ["3.4 m", "3.6 m"]
+  expect tab.texts(css(".crossing.needs-tall")) == ["4.4 m"]
+  expect tab.attribute(css(".needs-tall .bead"), "cy") == "-108.75"
+  expect tab.count(css(`.wire[d="M218.0 -32.0Q180.0 176.0 142.0 184.0"]`)) == 1
+}
+
 test "every wire is drawn at the height that the rules give it, over every square" {
   for wire in plates[each(0..plates.size)].puzzle.opening.level.wires {
     for along in 1..wire.span {
