@@ -10,25 +10,10 @@ fn bottom(tab: BrowserTab, selector: Str) -> F64 {
   box.y + box.height
 }
 
-test "the largest plate fits a phone" {
-  tab = open_tab("/")
-  tab.resize(340, 700)
-  turn_to(tab, "Last Lap")
-  tab.click("Step north")
-  expect beat(tab) == 2 and not tab.overflows_horizontally(css("html"))
-}
-
-test "in half of a laptop's screen, the whole street is in sight" {
-  tab = open_tab("/")
-  tab.resize(960, 700)
-  turn_to(tab, "Last Lap")
-  expect bottom(tab, ".street") <= 700.0
-}
-
 // Phones both ways up, tablets, part of a screen and whole screens.
 const windows: List<(Int, Int)> = [
   (360, 553), (375, 700), (390, 800), (568, 320), (600, 360), (844, 390), (620, 700), (768, 1024),
-  (900, 600), (1024, 600), (1200, 450), (1366, 768), (1920, 1080),
+  (900, 600), (960, 700), (1024, 600), (1200, 450), (1366, 768), (1920, 1080),
 ]
 
 // Of the streets that are as large as Plate XII, these have the longest heading and the longest
@@ -54,7 +39,7 @@ test "in any window, the street and its controls can be seen together" {
     for (width, height) in windows {
       tab.resize(width, height)
       top = tab.bounding_box(css(".plate")).y
-      for part in tab.bounding_boxes(css(".street, .controls, .compass, .actions")) {
+      for part in tab.bounding_boxes(css(".street, .controls, .beat, .compass, .actions")) {
         expect part.y + part.height - top <= F64(height)
       }
 
@@ -64,13 +49,12 @@ test "in any window, the street and its controls can be seen together" {
   })
 }
 
-test "Start over doesn't slide into Undo's place when a plate ends" {
+test "the largest plate also fits a phone that's narrower than any of those" {
   tab = open_tab("/")
-  tab.resize(1366, 768)
-  lead(tab, "eeeeeeennnww")
-  undo = tab.bounding_box("Undo")
-  lead(tab, "n")
-  expect tab.bounding_box("Start over").x >= undo.x + undo.width
+  tab.resize(340, 700)
+  turn_to(tab, "Last Lap")
+  tab.click("Step north")
+  expect beat(tab) == 2 and not tab.overflows_horizontally(css("html"))
 }
 
 test "in any window, Undo and Start over stay put throughout a game" {
@@ -79,9 +63,10 @@ test "in any window, Undo and Start over stay put throughout a game" {
   tab = open_tab("/")
   tab.resize(width, height)
   places = [tab.bounding_box("Undo"), tab.bounding_box("Start over")]
+  expect places[1].x >= places[0].x + places[0].width
 
-  // These end in a plain step, a refusal and the arch.
-  for route in ["e", "eeeeenn", "eeeeeeennnwwn"] {
+  // These end in a plain step, a refusal, the step before the arch, and the arch.
+  for route in ["e", "eeeeenn", "eeeeeeennnww", "eeeeeeennnwwn"] {
     lead(tab, route)
     expect [tab.bounding_box("Undo"), tab.bounding_box("Start over")] == places
     tab.press("r")
@@ -122,23 +107,8 @@ test "on a short phone, so can a hint on the largest streets" {
   expect_all_in_sight(tab, height)
 }
 
-// A line of 11-pixel type is this high.
-const legible = 12.0
-
-test "on a phone, the heights on the largest plate can be read" {
-  tab = open_tab("/")
-  tab.resize(390, 800)
-  turn_to(tab, "Last Lap")
-  expect tab.texts(css(".crossing text")) == ["3.8 m", "4.3 m", "3.6 m"]
-  for label in tab.bounding_boxes(css(".crossing text")) { expect label.height >= legible }
-}
-
-test "on a small phone that's on its side, the street and its controls are all in sight" {
-  tab = open_tab("/")
-  tab.resize(600, 360)
-  turn_to(tab, "Last Lap")
-  for part in [".street", ".beat", ".compass", ".actions"] { expect bottom(tab, part) <= 360.0 }
-}
+// A line of 11-pixel type is 12 pixels high, which Chromium may give as 11.99998.
+const legible = 11.999
 
 test "in any window, every height can be read, and none runs into another" {
   set_time_limit(240s)
@@ -148,7 +118,7 @@ test "in any window, every height can be read, and none runs into another" {
       tab.resize(width, height)
       labels = tab.bounding_boxes(css(".crossing text"))
       for i, label in labels {
-        expect label.height.round() >= legible
+        expect label.height >= legible
         expect not labels[..i].any(other => other.overlaps(label))
       }
     }

@@ -1,6 +1,6 @@
 import test_tabs { css, open_tab, wait }
 import ../plates { plates }
-import ../playing { drawn_at, lead, open_plate, spot }
+import ../playing { drawn_at, lead, open_plate, spot, turn_to }
 import ../rules/dancers { Dancer }
 import ../town/stringing { samplers }
 import ./figure { studies_of }
@@ -33,6 +33,8 @@ test "each wire is drawn at its height, and the squares under it are marked" wit
   expect tab.texts(css(".crossing.needs-tall")) == ["4.4 m"]
   expect tab.attribute(css(".needs-tall .bead"), "cy") == "-108.75"
   expect tab.count(css(`.wire[d="M218.0 -32.0Q180.0 176.0 142.0 184.0"]`)) == 1
+  turn_to(tab, "Last Lap")
+  expect tab.texts(css(".crossing text")) == ["3.8 m", "4.3 m", "3.6 m"]
 }
 
 test "every wire is drawn at the height that the rules give it, over every square" {
