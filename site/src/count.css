@@ -20,11 +20,6 @@ h3 i { color: var(--faded-ink); font-size: .82rem; font-weight: 400 }
 /* The caution's room is kept, so that the margin doesn't jump from step to step. */
 .chart + .key:last-child { margin-bottom: 1.2rem }
 
-/* Where the margin has to scroll, the count stays nearest the street. */
-@media (max-width: 62rem), (max-height: 48rem) {
-  .count { order: -1; padding-top: 0; border-top: 0 }
-}
-
 /* A tinted column keeps its ink. The other lettering is on the system's own background. */
 @media (forced-colors: active) {
   .contour text, .column.needs-tall text { fill: CanvasText }

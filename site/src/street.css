@@ -1,10 +1,5 @@
 .street { display: block; width: 100%; height: 100%; user-select: none; touch-action: manipulation }
 
-/* The smaller the street is drawn, the more of it the lettering takes, so that it can be read. */
-.street { --lettering: 16px }
-@media (max-width: 80rem), (max-height: 47rem) { .street { --lettering: 23px } }
-@media (max-width: 43rem), (max-height: 27rem) { .street { --lettering: 32px } }
-
 .troupe { transition: opacity .3s }
 .offstage { opacity: 0; transition-delay: .35s }
 .shadow { fill: #5b4a3a26 }

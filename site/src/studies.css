@@ -49,20 +49,6 @@ p { margin: 0; font-size: .85rem; line-height: 1.25 }
 .lead { grid-column: 2; display: flex; align-items: center; min-height: 2.25rem; color: var(--faded-ink); font-size: .85rem; font-style: italic }
 .lead button { font-size: inherit; font-style: normal }
 
-/* Beside the street there's no height to spare, so the button is the portrait's caption. */
-@media (min-width: 62.01rem) {
-  .portrait { width: 74%; margin: 0 auto 1.9rem }
-  .lead { grid-area: 1 / 1 / span 3; align-self: end; justify-content: center; min-height: 1.9rem; font-size: .78rem; line-height: 1; text-align: center }
-  .lead button { width: 100%; min-height: 1.9rem; padding: 0 .1rem; line-height: 1; white-space: normal }
-}
-
-/* Four studies and the count only fit beside the street if the studies are brief. */
-@media (min-width: 62.01rem) and (max-height: 58rem) {
-  .studies:has(> :nth-child(4)) { row-gap: 0 }
-  .studies:has(> :nth-child(4)) .study { grid-template-columns: 4.2rem minmax(0, 1fr); padding-block: .1rem }
-  .studies:has(> :nth-child(4)) .craft { display: none }
-}
-
 /* High-contrast colors take away a tint, and show a transparent border, so these marks are lines. */
 @media (forced-colors: active) {
   .cycle li { border-color: Canvas }
