@@ -5,6 +5,7 @@
 
 :root {
   --paper: #fbf6e9;
+  --bright-paper: #fffcf3; /* For buttons, fields and whatever is open in the list. */
   --desk: #e9e0cb;
   --ink: #382e26;
   --faded-ink: #6d5f4e;
@@ -30,7 +31,7 @@ body { background: var(--desk); color: var(--ink) }
 .wears-imani { --cloth: #55569c; --trim: #c3e6e2; --skin: #613a25 }
 .wears-anselm { --cloth: #e8b02e; --trim: #d4702f; --skin: #6b412a }
 
-button { border: 1px solid var(--rule); background: #fffcf3; box-shadow: none; color: var(--ink); touch-action: manipulation }
+button { border: 1px solid var(--rule); background: var(--bright-paper); box-shadow: none; color: var(--ink); touch-action: manipulation }
 button:hover:enabled { border-color: var(--faded-ink) }
 button.primary { border-color: var(--madder); background: var(--madder); color: var(--paper) }
 button.ghost { border-color: transparent; background: none }

@@ -20,7 +20,7 @@
   text-align: center;
 }
 
-.entry[aria-current] { border-color: var(--rule); background: #fffcf3 }
+.entry[aria-current] { border-color: var(--rule); background: var(--bright-paper) }
 .entry svg { width: 100%; height: auto; aspect-ratio: 8 / 5 }
 
 .standing, .tally { color: var(--faded-ink); font-size: .82rem }
@@ -30,12 +30,12 @@ h3 { margin: .8rem 0 .5rem; padding-top: .6rem; border-top: 1px solid var(--rule
 .grades { display: grid; grid-template-columns: repeat(auto-fit, minmax(min(14rem, 100%), 1fr)); gap: .5rem }
 
 .grade { display: flex; flex-direction: column; align-items: center; gap: .3rem; padding: .5rem; border: 1px solid transparent; text-align: center }
-.grade.open { border-color: var(--rule); background: #fffcf3 }
+.grade.open { border-color: var(--rule); background: var(--bright-paper) }
 h4 { margin: 0; color: var(--madder); font-size: 1.15rem; font-variant: small-caps; font-weight: 400 }
 p { margin: 0; font-size: .9rem }
 .offer, form { width: 11rem }
 form { display: flex; flex-direction: row; gap: .3rem; margin: 0 }
-input { flex: 1; min-width: 0; border-color: var(--rule); background: #fffcf3; color: var(--ink); font-size: 1rem }
+input { flex: 1; min-width: 0; border-color: var(--rule); background: var(--bright-paper); color: var(--ink); font-size: 1rem }
 [role="alert"] { min-height: 1lh; color: var(--madder); font-style: italic }
 
 /* High-contrast colors would show every grade's border. */
