@@ -3,6 +3,7 @@ import ./band
 import ./contents { Contents }
 import ./controls { Controls }
 import ./count { Count }
+import ./double_tap
 import ./game
 import ./keys
 import ./preface { Preface }
@@ -38,10 +39,10 @@ view Page() {
 view Navigation() {
   var shows_preface = false
 
-  task notice_dialogs {
+  task guard_arrows_behind_dialogs {
     run while @shows_preface or @shows_contents
 
-    game.look_away()
+    double_tap.guard_arrows()
   }
 
   <nav>

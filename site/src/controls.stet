@@ -1,4 +1,5 @@
 import icons { Icon }
+import ./double_tap
 import ./game
 import ./motion
 import ./rules/grid { Direction }
@@ -41,7 +42,7 @@ view Compass() {
         class={direction.name}
         class.closed={not game.procession.is_open(direction)}
         aria-label="Step {direction.name}"
-        data-allow-double-press={game.allows_double_press}
+        data-allow-double-press={if not double_tap.is_guarding_arrows { "" }}
         on.click={game.step(direction)}
       >
         <Icon name={icons.arrow_up}/>

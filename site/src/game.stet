@@ -1,4 +1,5 @@
 import ./address
+import ./double_tap
 import ./folio { Folio }
 import ./motion
 import ./notebook
@@ -13,14 +14,6 @@ import ./words { Notice }
 pub var folio = Folio.plate(0)
 pub var attempt = Attempt(plates[0].puzzle.opening)
 pub var notice: Notice? = none
-
-// Whether the player has tried a step or gone back, since they turned here or opened a dialog.
-var is_under_way = false
-
-// Stet drops a press that comes just after one on another control in the same place, as a quick
-// turn does. The arrows opt out by this, but not while the press may be the second half of a double
-// tap on whatever brought the street into view.
-pub live allows_double_press = if @is_under_way { some("") } else { none }
 
 pub live plate = @folio.open()
 live puzzles = @plate.puzzle.by_leader()
@@ -72,7 +65,7 @@ pub fn turn_to(wanted: Folio) {
 
 fn open(wanted: Folio) {
   @folio = wanted
-  look_away()
+  double_tap.guard_arrows()
   address.show(wanted)
   take_up_saved_route()
 }
@@ -85,13 +78,11 @@ fn take_up_saved_route() {
   motion.jump_to(@procession)
 }
 
-pub fn look_away() { @is_under_way = false }
-
 pub fn step(direction: Direction) {
-  @is_under_way = true
+  double_tap.free_arrows()
   if @procession.has_arrived() { return }
   if @attempt.step(direction) {
-    after_move()
+    save_and_show_move()
   } else {
     @notice = if @procession.is_open(direction) { :refused(direction) } else { :closed(direction) }
   }
@@ -99,9 +90,10 @@ pub fn step(direction: Direction) {
 
 pub fn undo() {
   if not @can_undo { return }
+  double_tap.free_arrows()
   was_dropped = @attempt.dropped is not none
   @attempt.undo()
-  after_move()
+  save_and_show_move()
 
   // A route that has come back is shown as it was left, with no parade if it's finished.
   if was_dropped { motion.jump_to(@procession) }
@@ -109,8 +101,9 @@ pub fn undo() {
 
 pub fn start_over() {
   if @is_at_start { return }
+  double_tap.free_arrows()
   @attempt.start_over()
-  after_move()
+  save_and_show_move()
 }
 
 pub fn can_lead(dancer: Dancer) -> Bool { @puzzles.has(dancer) }
@@ -126,8 +119,7 @@ pub fn ask_for_hint() {
   if solver.hint(@procession) is some(hint) { @notice = :hint(hint) }
 }
 
-fn after_move() {
-  @is_under_way = true
+fn save_and_show_move() {
   @notice = none
   save()
   motion.walk(@procession)

@@ -6,6 +6,7 @@ import ./art/projection { Point, center }
 import ./art/room { Area }
 import ./art/scenery { Scenery }
 import ./art/wiring { Crossings, Heights, Poles, Wires }
+import ./double_tap
 import ./game
 import ./motion
 import ./refusal { WouldNotClear, area_of }
@@ -87,7 +88,7 @@ view NextSteps() {
       class="next {direction.name}"
       class.hinted={game.notice is some(:hint(:go(way, _))) and way == direction}
       role="presentation"
-      data-allow-double-press={game.allows_double_press}
+      data-allow-double-press={if not double_tap.is_guarding_arrows { "" }}
       on.click={game.step(direction)}
     >
       <Patch class="target" square={square} size={0.94}/>

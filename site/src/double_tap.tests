@@ -2,7 +2,7 @@ import random
 import test_tabs { BrowserTab, css, wait }
 import ./plates { plates }
 import ./playing {
-  beat, directions, file, lead, letters, open_folio, open_touch_screen, status, turn_to,
+  beat, directions, file, lead, letters, open_folio, open_plate, open_touch_screen, status, turn_to,
 }
 import ./rules/grid { Direction }
 
@@ -109,4 +109,28 @@ test "a double tap in the list doesn't take a step on the street behind it" {
   wait(150ms)
   tab.tap(css(".next .target"))
   expect tab.count(css(".contents")) == 0 and open_folio(tab) == label and beat(tab) == 1
+}
+
+fn are_arrows_guarded(tab: BrowserTab) -> Bool {
+  opted_out = tab.count(css("[data-allow-double-press]"))
+  expect opted_out == 0 or opted_out == tab.count(css(".next, .compass button"))
+  opted_out == 0
+}
+
+test "the arrows are guarded from a dialog or a turn until a step is tried or taken back" {
+  tab = open_plate("Beside the Pole")
+  expect are_arrows_guarded(tab)
+  lead(tab, "ee")
+  for button in each(
+    ["How to play", "Close"],
+    ["All plates", "Close"],
+    ["Next plate", "Previous plate"],
+  ) {
+    tab.click(button)
+  }
+
+  tab.press("h")
+  expect are_arrows_guarded(tab)
+  tab.press(each("right", "up", "z", "r"))
+  expect not are_arrows_guarded(tab)
 }
