@@ -6,9 +6,11 @@ import ./count { Count }
 import ./double_tap
 import ./game
 import ./keys
+import ./other_tabs  // Its task starts with the page.
 import ./preface { Preface }
 import ./street { Street }
 import ./studies { Studies }
+import ./turning
 
 var shows_contents = false
 
@@ -22,8 +24,8 @@ view Page() {
     <section class="scene">
       <div class="picture">
         <hgroup>
-          <h2><span class="numeral">"{game.folio.label()}. "</span>{game.plate.title}</h2>
-          <p>{game.plate.note}</p>
+          <h2><span class="numeral">"{turning.folio.label()}. "</span>{turning.plate.title}</h2>
+          <p>{turning.plate.note}</p>
         </hgroup>
         <Street/>
       </div>
@@ -50,8 +52,8 @@ view Navigation() {
     <button
       class="ghost icon"
       aria-label="Previous plate"
-      disabled={game.folio.turned(-1) is none}
-      on.click={game.turn_to(game.folio.turned(-1) else return)}
+      disabled={turning.folio.turned(-1) is none}
+      on.click={turning.turn_to(turning.folio.turned(-1) else return)}
     >
       <Icon name={icons.chevron_left}/>
     </button>
@@ -59,8 +61,8 @@ view Navigation() {
     <button
       class="ghost icon"
       aria-label="Next plate"
-      disabled={game.folio.turned(1) is none}
-      on.click={game.turn_to(game.folio.turned(1) else return)}
+      disabled={turning.folio.turned(1) is none}
+      on.click={turning.turn_to(turning.folio.turned(1) else return)}
     >
       <Icon name={icons.chevron_right}/>
     </button>

@@ -8,14 +8,15 @@ import ./notebook
 import ./plates { Plate, plates }
 import ./rules/grades { Grade }
 import ./town/streets { last_number }
+import ./turning
 
 // The grades may be out of sight below the plates, so the focus starts there once they're next.
 live is_past_the_plates =
-  game.folio == Folio.plate(plates.size - 1) and game.procession.has_arrived()
+  turning.folio == Folio.plate(plates.size - 1) and game.procession.has_arrived()
 
 pub view Contents(on.close) {
   fn choose(folio: Folio) {
-    game.turn_to(folio)
+    turning.turn_to(folio)
     on.close()
   }
 
@@ -37,7 +38,7 @@ pub view Contents(on.close) {
 }
 
 view Entry(plate: Plate, folio: Folio, on.choose) {
-  is_open = folio == game.folio
+  is_open = folio == turning.folio
   level = plate.puzzle.opening.level
 
   <button
@@ -79,7 +80,7 @@ view GradeEntry(grade: Grade, on.choose: Folio) {
     .filled_by(last_number, i => Folio.street(grade, i + 1))
     .filter(street => notebook.best_beat(street) is none)
   live finished = last_number - @unfinished.size
-  live is_open = game.folio is :street(open, _) and open == grade
+  live is_open = turning.folio is :street(open, _) and open == grade
 
   fn open_typed() {
     if read_number(@typed) is some(number) {

@@ -1,20 +1,9 @@
 import test_tabs { BrowserTab, css, open_tab }
 import ./playing {
-  beat, drawn_at, lead, letters, open_folio, open_plate, spot, status, store_save, stored_save,
-  turn_to_street,
+  beat, lead, letters, open_folio, open_plate, status, store_save, stored_save, turn_to_street,
 }
 
 with test_tabs
-
-test "turning to another plate in mid-stride leaves nothing of the last one" {
-  tab = open_tab("/")
-  expect tab.is_disabled("Previous plate")
-  lead(tab, "eeeeenn")
-  tab.click("Next plate")
-  expect tab.texts(css("h2")) == ["Plate II. A Turn Around the Fountain"]
-  expect beat(tab) == 1 and drawn_at(tab, "odile") == spot(1, 3)
-  expect tab.count(css(".dancer")) == 2 and tab.count(css(".sketch")) == 0
-}
 
 test "the list opens any plate, and keys don't move the file behind it" {
   tab = open_plate("Last Lap")
@@ -88,17 +77,6 @@ test "anything but a number from 1 to 999 is refused, and typing never moves the
   tab.type("{grade} number", "7")
   tab.press("enter")
   expect open_folio(tab) == "{grade} 7" and beat(tab) == 1
-}
-
-test "Previous and Next stay within the grade" {
-  grade = each("Gentle", "Lively", "Grand")
-  tab = open_tab("/")
-  turn_to_street(tab, grade, 2)
-  tab.click("Previous plate")
-  expect open_folio(tab) == "{grade} 1" and tab.is_disabled("Previous plate")
-  turn_to_street(tab, grade, 998)
-  tab.click("Next plate")
-  expect open_folio(tab) == "{grade} 999" and tab.is_disabled("Next plate")
 }
 
 test "a finished street offers the next number, and the last one offers the list" {

@@ -3,6 +3,7 @@ import ./double_tap
 import ./game
 import ./motion
 import ./rules/grid { Direction }
+import ./turning
 import ./words
 
 pub view Controls(on.ask_for_list) {
@@ -24,8 +25,8 @@ view Actions(on.ask_for_list) {
     <button disabled={game.is_at_start} on.click={game.start_over()}>"Start over"</button>
     if game.procession.has_arrived() {
       <button on.click={motion.replay(game.procession)}>"Watch again"</button>
-      if game.folio.turned(1) is some(next) {
-        <button class="primary" on.click={game.turn_to(next)}>"On to {next.label()}"</button>
+      if turning.folio.turned(1) is some(next) {
+        <button class="primary" on.click={turning.turn_to(next)}>"On to {next.label()}"</button>
       } else {
         <button class="primary" on.click={on.ask_for_list()}>"On to the list"</button>
       }

@@ -1,6 +1,5 @@
-import ./address
+// The dance on whichever plate or street is open, and the moves that a player can make in it.
 import ./double_tap
-import ./folio { Folio }
 import ./motion
 import ./notebook
 import ./plates { plates }
@@ -9,15 +8,14 @@ import ./rules/dancers { Dancer }
 import ./rules/grid { Direction }
 import ./rules/procession { Procession }
 import ./rules/solver
+import ./turning
 import ./words { Notice }
 
-pub var folio = Folio.plate(0)
 pub var attempt = Attempt(plates[0].puzzle.opening)
 pub var notice: Notice? = none
 
-pub live plate = @folio.open()
-live puzzles = @plate.puzzle.by_leader()
-pub live usual_leader = @plate.puzzle.opening.leader()
+live puzzles = turning.plate.puzzle.by_leader()
+pub live usual_leader = turning.plate.puzzle.opening.leader()
 pub live procession = @attempt.procession
 
 pub live earliest_finish = @puzzles.get(@procession.leader())?.solution.beat()
@@ -33,50 +31,6 @@ pub live shown_beat = min(@danced_beat, @procession.beat())
 // While a refused step is being shown, these are its way and the dancers who wouldn't have cleared.
 pub live refused_way = if @notice is some(:refused(direction)) { some(direction) } else { none }
 pub live too_tall = if @refused_way is some(way) { @procession.too_tall(way) } else { [] }
-
-task begin {
-  request = address.request()
-  if request is :street(named) {
-    turn_to(named)
-  } else {
-    open(notebook.bookmark())
-    if request == :no_such_street { @notice = :no_such_street }
-  }
-}
-
-// A move saves the whole route, so a tab that had fallen behind would erase another's steps.
-task keep_up_with_other_tabs {
-  restart on notebook.route(@folio), notebook.leader(@folio)
-
-  is_same_file = saved_opening().leader() == @procession.leader()
-  if not is_same_file or notebook.route(@folio) != @procession.route() { take_up_saved_route() }
-}
-
-// A save may name no leader, or one who can't lead here. Then it's the usual one.
-fn saved_opening() -> Procession {
-  leader = notebook.leader(@folio) else return @plate.puzzle.opening
-  @puzzles.get(leader)?.opening else @plate.puzzle.opening
-}
-
-pub fn turn_to(wanted: Folio) {
-  if wanted != @folio { open(wanted) }
-  notebook.move_bookmark(wanted)
-}
-
-fn open(wanted: Folio) {
-  @folio = wanted
-  double_tap.guard_arrows()
-  address.show(wanted)
-  take_up_saved_route()
-}
-
-fn take_up_saved_route() {
-  var saved = saved_opening()
-  saved.follow(notebook.route(@folio))
-  @attempt = Attempt(saved)
-  @notice = none
-  motion.jump_to(@procession)
-}
 
 pub fn step(direction: Direction) {
   double_tap.free_arrows()
@@ -119,10 +73,31 @@ pub fn ask_for_hint() {
   if solver.hint(@procession) is some(hint) { @notice = :hint(hint) }
 }
 
+pub fn report_no_such_street() { @notice = :no_such_street }
+
 fn save_and_show_move() {
   @notice = none
   save()
   motion.walk(@procession)
 }
 
-fn save() { notebook.record(@folio, @procession, @usual_leader) }
+fn save() { notebook.record(turning.folio, @procession, @usual_leader) }
+
+pub fn take_up_saved_route() {
+  var saved = saved_opening()
+  saved.follow(notebook.route(turning.folio))
+  @attempt = Attempt(saved)
+  @notice = none
+  motion.jump_to(@procession)
+}
+
+pub fn is_as_saved() -> Bool {
+  saved_opening().leader() == @procession.leader()
+    and notebook.route(turning.folio) == @procession.route()
+}
+
+// A save may name no leader, or one who can't lead here. Then it's the usual one.
+fn saved_opening() -> Procession {
+  leader = notebook.leader(turning.folio) else return turning.plate.puzzle.opening
+  @puzzles.get(leader)?.opening else turning.plate.puzzle.opening
+}

@@ -1,5 +1,5 @@
 import test_tabs { BrowserTab, css, open_tab, wait }
-import ./playing { beat, drawn_at, lead, open_plate, quickest, spot, status }
+import ./playing { beat, drawn_at, lead, open_plate, quickest, spot, status, turn_to }
 
 with test_tabs
 
@@ -136,7 +136,7 @@ test "the offer outlasts choosing the same plate, and another tab's steps on ano
   (tab, other) = (started_over(), open_tab("/"))
   other.click("Previous plate")
   lead(other, "ee")
-  playing.turn_to(tab, "A Turn Around the Fountain")
+  turn_to(tab, "A Turn Around the Fountain")
   other.click("Next plate")
   expect other.is_disabled("Undo")
   tab.click("Undo")

@@ -12,6 +12,7 @@ import ./motion
 import ./refusal { WouldNotClear, area_of }
 import ./rules/grid { Direction }
 import ./rules/procession { Procession }
+import ./turning
 import ./words
 
 const arrow_area = Area { left: -8.5, top: -8.5, right: 8.5, bottom: 8.5 }
@@ -32,7 +33,7 @@ fn arrow_spot(procession: Procession, direction: Direction) -> Point {
 }
 
 pub view Street() {
-  live level = game.plate.puzzle.opening.level
+  live level = turning.plate.puzzle.opening.level
 
   <svg
     class="street"
