@@ -3,7 +3,8 @@ import ./cast
 import ./rules/dancers { Pose }
 import ./rules/forecast
 import ./rules/procession { Procession }
-import ./words
+import ./rules/roads
+import ./units
 
 const steps_shown = 12
 const row_height = 23
@@ -61,22 +62,52 @@ view Contour(procession: Procession, place: Int) {
   </g>
 }
 
+// When the file could pass under one kind of marked square.
+type Timing =
+  | on_any_beat
+  | on_no_beat
+  | already_home
+  | by_no_road
+  | in_steps(first: Int, second: Int?)
+
+fn timing(procession: Procession, needed: Pose) -> Timing {
+  if needed == :tall { return :on_any_beat }
+  if forecast.openings(procession, needed).is_empty() { return :on_no_beat }
+  if procession.has_arrived() { return :already_home }
+  distances = roads.distances(procession, needed)
+  :in_steps(distances.first() else return :by_no_road, distances.get(1))
+}
+
+data Legend { key needed: Pose, timing: Timing }
+
+fn Legend.text(self) -> Text {
+  needs = "Needs a {@needed.name}"
+  match @timing {
+    :on_any_beat => "A high wire. Anyone passes, on any beat."
+    :on_no_beat => "{needs}, which this file can’t time."
+    :already_home => "{needs}."
+    :by_no_road => "{needs}. No road from here reaches one in time."
+    :in_steps(only, none) => "{needs}. The timing is right in {units.steps(only)}."
+    :in_steps(first, some(second)) => "{needs}. The timing is right in {first} or {second} steps."
+  }
+}
+
 // Explains each kind of marked square that this street has.
 view Key(procession: Procession) {
   crossings = wiring.crossings(procession.level)
   legends = Pose.all
     .filter(pose => crossings.any(crossing => crossing.pose == pose))
-    .map(pose => words.legend(procession, pose))
+    .map(pose => Legend { needed: pose, timing: timing(procession, pose) })
 
   <ul class="key">
     for legend in legends {
       <li class="needs-{legend.needed.name}">
         <svg viewBox="-12 -12 24 24" aria-hidden="true"><path d={sign(legend.needed)}/></svg>
-        {legend.text}
+        {legend.text()}
       </li>
     }
   </ul>
-  if legends.any(legend => legend.names_a_distance) {
+  if legends.any(legend => legend.timing is :in_steps(_, _)) {
     <p class="caution">"Being in time for one wire doesn’t promise a way home."</p>
   }
 }

@@ -5,7 +5,7 @@ import ./art/posture { Posture }
 import ./art/wiring { sign }
 import ./keys
 import ./rules/dancers { Pose }
-import ./words
+import ./units { meters }
 
 pub view Preface(on.close) {
   <dialog.Dialog class="leaf preface" aria-label="How to play" on.close={on.close()}>
@@ -48,7 +48,7 @@ view ThreeHeights() {
         <rect x="-42" width="84" height="20" rx="3"/>
         <path class="sign" transform="translate(0 10)" d={sign(pose)}/>
         <Figure dancer={:anselm} posture={Posture.of(pose)}/>
-        <text y="37">"{pose.name}, {words.meters(pose.height)}"</text>
+        <text y="37">"{pose.name}, {meters(pose.height)}"</text>
       </g>
     }
   </svg>

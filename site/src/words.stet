@@ -1,25 +1,14 @@
+// What the page says of the dance: the commentary, and the picture's description.
 import ./cast
 import ./rules/attempt { Attempt }
 import ./rules/dancers { Beat, Pose }
-import ./rules/forecast
 import ./rules/grid { Direction, Square }
 import ./rules/procession { Procession, Stance }
-import ./rules/roads
 import ./rules/solver { Hint }
-import ./rules/wires
+import ./units { meters, steps }
 
 // The answer to something that the player tried, which lasts until the next move.
 pub type Notice = refused(Direction) | closed(Direction) | hint(Hint) | new_leader | no_such_street
-
-// No line can break at this space.
-pub fn meters(centimeters: Int) -> Text {
-  tenths = wires.tenths(centimeters)
-  "{tenths / 10}.{tenths % 10}\u{a0}m"
-}
-
-expect [360, 325, 297].map(meters) == ["3.6\u{a0}m", "3.3\u{a0}m", "3.0\u{a0}m"]
-
-fn steps(count: Int) -> Text { count.with_noun("step", "steps") }
 
 table doing(pose: Pose) -> Str {
   :tall  => "standing tall"
@@ -27,33 +16,35 @@ table doing(pose: Pose) -> Str {
   :sweep => "sweeping low"
 }
 
-// The sentence under the picture.
+// The words under the picture.
 pub fn commentary(attempt: Attempt, notice: Notice?, earliest_finish: Beat) -> Text {
-  procession = attempt.procession
-  if procession.has_arrived() {
-    verdict = arrival(procession.beat(), earliest_finish)
-    return if notice is some(:no_such_street) {
-      "{remark(procession, notice)} {verdict}"
-    } else {
-      verdict
-    }
-  }
-
-  dropped = attempt.dropped else return remark(procession, notice)
-  lead_in = if notice is none { "Back at the start." } else { remark(procession, notice) }
-  "{lead_in} Undo will bring back your whole route, to beat {dropped.beat()}."
+  parts = [opening(attempt, notice), reminder(attempt, earliest_finish)]
+  parts.filter_map(part => part).join(" ")
 }
 
-fn remark(procession: Procession, notice: Notice?) -> Text {
+// The answer to a notice, or else a word on where the file has got to.
+fn opening(attempt: Attempt, notice: Notice?) -> Text? {
+  if notice is some(it) { return answer(attempt.procession, it) }
+  if attempt.procession.has_arrived() { return none }
+  if attempt.dropped is none { progress(attempt.procession) } else { "Back at the start." }
+}
+
+// A finish or an offer of Undo is always mentioned, whatever else is being said.
+fn reminder(attempt: Attempt, earliest_finish: Beat) -> Text? {
+  if attempt.procession.has_arrived() { return arrival(attempt.procession.beat(), earliest_finish) }
+  dropped = try attempt.dropped
+  "Undo will bring back your whole route, to beat {dropped.beat()}."
+}
+
+fn answer(procession: Procession, notice: Notice) -> Text {
   match notice {
-    some(:refused(direction)) => refusal(procession, direction)
-    some(:closed(direction)) => closed_way(procession, direction)
-    some(:hint(:go(direction, steps_left))) =>
+    :refused(direction) => refusal(procession, direction)
+    :closed(direction) => closed_way(procession, direction)
+    :hint(:go(direction, steps_left)) =>
       "Go {direction.name}. From here, the arch can be reached in {steps(steps_left)}."
-    some(:hint(:undo(beats))) => "There’s no way through from here. Undo {steps(beats)}."
-    some(:new_leader) => "{cast.name(procession.leader())} leads."
-    some(:no_such_street) => "There’s no such street."
-    none => progress(procession)
+    :hint(:undo(beats)) => "There’s no way through from here. Undo {steps(beats)}."
+    :new_leader => "{cast.name(procession.leader())} leads."
+    :no_such_street => "There’s no such street."
   }
 }
 
@@ -105,37 +96,14 @@ fn progress(procession: Procession) -> Text {
   if passing.is_empty() { "The procession dances on." } else { passing.join(" ") }
 }
 
-// What the count says of one kind of marked square.
-pub data Legend { key needed: Pose, text: Text, names_a_distance: Bool = false }
-
-pub fn legend(procession: Procession, needed: Pose) -> Legend {
-  if needed == :tall {
-    return Legend { needed, text: "A high wire. Anyone passes, on any beat." }
-  }
-
-  needs = "Needs a {needed.name}"
-  if forecast.openings(procession, needed).is_empty() {
-    return Legend { needed, text: "{needs}, which this file can’t time." }
-  }
-
-  if procession.has_arrived() { return Legend { needed, text: "{needs}." } }
-  distances = match roads.distances(procession, needed) {
-    [] => return Legend { needed, text: "{needs}. No road from here reaches one in time." }
-    [only] => steps(only)
-    [first, second, ..] => "{first} or {second} steps"
-  }
-
-  Legend { needed, text: "{needs}. The timing is right in {distances}.", names_a_distance: true }
-}
-
 // The picture in words, for someone who can't see it.
 pub fn street_description(procession: Procession) -> Text {
   leader = procession.square_of(0)
   if procession.has_arrived() {
-    return "A Carnival street. Everyone is through the arch, at {address(leader)}."
+    return "A Carnival street. Everyone is through the arch, at {position(leader)}."
   }
 
-  var text = "A Carnival street. The leader is at {address(leader)}, and the arch is at {address(procession.level.gate)}."
+  var text = "A Carnival street. The leader is at {position(leader)}, and the arch is at {position(procession.level.gate)}."
   for way in Direction.all.filter(direction => procession.is_open(direction)) {
     wire = procession.level.headroom(leader.toward(way))
         .map(height => ", under a wire at {meters(height)}")
@@ -146,4 +114,4 @@ pub fn street_description(procession: Procession) -> Text {
   text
 }
 
-fn address(square: Square) -> Text { "column {square.column + 1}, row {square.row + 1}" }
+fn position(square: Square) -> Text { "column {square.column + 1}, row {square.row + 1}" }

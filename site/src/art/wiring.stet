@@ -2,7 +2,7 @@ import ../rules/dancers { Pose }
 import ../rules/grid { Square }
 import ../rules/level { Level }
 import ../rules/wires { Wire, pole_height }
-import ../words
+import ../units { meters }
 import ./ground { Patch }
 import ./projection { Point, center, drawn_height, point }
 import ./room { Area, settle }
@@ -97,7 +97,7 @@ pub view Heights(level: Level, in_the_way: [Area]) {
       <g transform="translate({spots[i].text()})">
         <rect x="-0.97em" y="-0.75em" width="1.94em" height="0.87em" rx="0.2em"/>
         <text x="0.03em" textLength="1.8em" lengthAdjust="spacingAndGlyphs">
-          {words.meters(crossing.height)}
+          {meters(crossing.height)}
         </text>
       </g>
     </g>

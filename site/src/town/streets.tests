@@ -1,6 +1,6 @@
 import ../plates { plates }
 import ../rules/dancers { Dancer }
-import ../words
+import ../units { meters }
 import ./survey {
   earliest_finish, has_a_way_around, heights, roads_beside, takes_a_sweep, too_low_for, within,
 }
@@ -44,7 +44,7 @@ fn expect_fair(level: Level) {
   still_ahead = within(level.troupe.size - 2, level.gate, level)
   expect too_low_for(400, level.wires).all(low => not still_ahead.has(low) and low != beyond)
   for square, height in heights(level.wires) {
-    printed = words.meters(height)[..3]
+    printed = meters(height)[..3]
     expect not level.is_street(square)
       or (printed > "2.4" and printed != "3.2" and printed != "4.0")
   }
