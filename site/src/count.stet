@@ -94,7 +94,7 @@ fn Legend.text(self) -> Text {
 
 // Explains each kind of marked square that this street has.
 view Key(procession: Procession) {
-  crossings = wiring.crossings(procession.level)
+  crossings = procession.level.crossings()
   legends = Pose.all
     .filter(pose => crossings.any(crossing => crossing.pose == pose))
     .map(pose => Legend { needed: pose, timing: timing(procession, pose) })

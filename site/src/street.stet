@@ -1,11 +1,12 @@
 import ./art/figure { Figure }
 import ./art/ground { Ground, Patch }
+import ./art/heights { Heights }
 import ./art/horizon { Horizon }
 import ./art/petals { Petals }
 import ./art/projection { Point, center }
 import ./art/room { Area }
 import ./art/scenery { Scenery }
-import ./art/wiring { Crossings, Heights, Poles, Wires }
+import ./art/wiring { Crossings, Poles, Wires }
 import ./double_tap
 import ./game
 import ./motion

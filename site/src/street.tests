@@ -1,4 +1,4 @@
-import ./art/wiring { height_areas }
+import ./art/heights { height_areas }
 import ./playing { numbers }
 import ./refusal { every_refusal, sketch_areas }
 import ./rules/grades { Grade }

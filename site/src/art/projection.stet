@@ -3,8 +3,8 @@ import ../rules/level { Level }
 
 // The street is drawn obliquely. Each row is set a little to the left of the one behind it, so that
 // a wire shows its sag whichever way it runs, while the arrow keys still point the right way.
-const square_width = 64.0
-const square_depth = 54.0
+pub const square_width = 64.0
+pub const square_depth = 54.0
 const row_shift = 19.0
 
 // The room above the last row, for the poles.

@@ -9,8 +9,3 @@
 
 .tint { fill: var(--depth-tint); stroke: var(--depth-ink); stroke-width: .6 }
 .sign { fill: none; stroke: var(--depth-ink); stroke-width: 1.8; stroke-linecap: round; stroke-linejoin: round }
-
-.crossing { font-size: var(--lettering) }
-.crossing rect { fill: var(--depth-tint) }
-.pointer, .pointer + g rect { stroke: var(--depth-ink); stroke-width: 1.2 }
-text { fill: color-mix(in srgb, var(--depth-ink), var(--ink)); font-style: italic; text-anchor: middle; word-spacing: -.12em }

@@ -2,15 +2,11 @@ import test_tabs { css, open_tab, wait }
 import ../plates { plates }
 import ../playing { drawn_at, lead, open_plate, spot, turn_to }
 import ../rules/dancers { Dancer }
+import ../rules/grid { Square }
 import ../town/stringing { samplers }
 import ./figure { studies_of }
-import ./projection { mix }
+import ./projection { mix, point }
 import ./tracing { along_path, outline, reach }
-
-// The room that each height takes, once it has moved out of the way.
-pub fn height_areas(level: Level, in_the_way: [Area]) -> List<Area> {
-  height_spots(level, in_the_way).map(at => height_area.at(at))
-}
 
 // How far a point is below a drawn wire.
 fn gap_below(drawn: [Point], at: Point) -> F64 {
@@ -68,7 +64,7 @@ test "under any new street's wire, a dancer is drawn just when they clear it" wi
 // have to fit. One that runs into the picture passes in front of the dancer and behind them.
 fn misdrawn_squares(level: Level, pose: Pose, figure: [Point]) -> List<Square> {
   across = level.wires.filter(wire => wire.direction.rows == 0)
-  crossings(level).filter_map(crossing => {
+  level.crossings().filter_map(crossing => {
     square = crossing.square
     overhead = across.filter(wire => wire.height_over(square) is not none)
     fits = reach(figure) < drawn_height(crossing.height)

@@ -113,3 +113,12 @@ pub fn Level.tallest_pose(self, square: Square) -> Pose? {
 
   Pose.all.first_where(pose => @clears(pose, square))
 }
+
+// A street square with a wire over it, and the tallest pose that passes there.
+pub data Crossing { square: Square, height: Int, pose: Pose }
+
+pub fn Level.crossings(self) -> List<Crossing> {
+  @tiles.keys().filter(square => @is_street(square)).filter_map(square => {
+    some(Crossing { square, height: try @headroom(square), pose: try @tallest_pose(square) })
+  })
+}
