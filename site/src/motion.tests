@@ -114,14 +114,14 @@ test "hints lead home on a new street, and then everyone dances through the arch
   wait(1s * steps * 10 / 22 - 1s)
   expect becomes_true(2s, () => beat(tab) == steps + 1)
   for dancer in level.troupe {
-    expect becomes_true(2s, () => is_leaving(tab, dancer.name, level.gate))
+    expect becomes_true(2s, () => is_leaving(tab, dancer.name, level.arch))
   }
 
   expect becomes_true(2s, () => tab.count(css(".dancer")) == 0)
 }
 
-fn is_leaving(tab: BrowserTab, name: Str, gate: Square) -> Bool {
+fn is_leaving(tab: BrowserTab, name: Str, arch: Square) -> Bool {
   (x, y) = position_of(tab, ".dancer.{name}") else return false
   is_fading = tab.attribute(css(".dancer.{name}"), "opacity") != "1"
-  is_fading and (x - center(gate).x).hypot(y - center(gate).y) <= 64.0
+  is_fading and (x - center(arch).x).hypot(y - center(arch).y) <= 64.0
 }

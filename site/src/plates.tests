@@ -29,11 +29,11 @@ test "every wire hangs between two poles, and a tall dancer can pass beside each
   }
 }
 
-test "nobody still has a low wire ahead of them when the leader reaches the gate" {
+test "nobody still has a low wire ahead of them when the leader reaches the arch" {
   level = plates[each(0..plates.size)].puzzle.opening.level
   for square, tile in level.tiles {
     if tile.is_street and not level.clears(:tall, square) {
-      expect square.distance_to(level.gate) >= level.troupe.size - 1
+      expect square.distance_to(level.arch) >= level.troupe.size - 1
     }
   }
 }

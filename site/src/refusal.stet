@@ -47,7 +47,7 @@ fn berths(procession: Procession, blamed: [Blame]) -> List<Point> {
   level = procession.level
   var taken = procession.stances().map(area_of)
   for square, tile in level.tiles {
-    if tile is :pole | :gate { taken.push(post_area.at(center(square))) }
+    if tile is :pole | :arch { taken.push(post_area.at(center(square))) }
   }
 
   west = center(Square { column: 1, row: level.rows })

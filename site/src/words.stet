@@ -103,7 +103,7 @@ pub fn street_description(procession: Procession) -> Text {
     return "A Carnival street. Everyone is through the arch, at {position(leader)}."
   }
 
-  var text = "A Carnival street. The leader is at {position(leader)}, and the arch is at {position(procession.level.gate)}."
+  var text = "A Carnival street. The leader is at {position(leader)}, and the arch is at {position(procession.level.arch)}."
   for way in Direction.all.filter(direction => procession.is_open(direction)) {
     wire = procession.level.headroom(leader.toward(way))
         .map(height => ", under a wire at {meters(height)}")

@@ -22,7 +22,7 @@ test "on every plate, each dancer is in the arch in turn, in their own pose, and
     beat = solution.beat() + place
     shown = placements(troupe, solution.trail, F64(beat))
     expect shown.size == troupe.size - place
-    in_the_arch = shown.filter(placement => placement.at == center(solution.level.gate))
+    in_the_arch = shown.filter(placement => placement.at == center(solution.level.arch))
     expect in_the_arch.map(placement => (placement.dancer, placement.posture))
       == [(dancer, Posture.of(dancer.pose_on(beat)))]
   }
@@ -33,8 +33,8 @@ test "on every plate, each dancer is in the arch in turn, in their own pose, and
 test "straight on through every arch is off the map, where there's no wire" {
   level = plates[each(0..plates.size)].puzzle.opening.level
   for side in Direction.all {
-    if not level.is_street(level.gate.toward(side)) { continue }
-    beyond = level.gate.toward(side, squares: -1)
+    if not level.is_street(level.arch.toward(side)) { continue }
+    beyond = level.arch.toward(side, squares: -1)
     expect not level.tiles.has(beyond) and level.headroom(beyond) is none
   }
 }

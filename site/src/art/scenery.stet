@@ -17,7 +17,7 @@ pub view Scenery(level: Level) {
           :tree => if variety(square, 3) == 0 { <Palm/> } else { <ShadeTree/> }
           :stall => <Stall/>
           :fountain => <Fountain/>
-          :gate => <Gate/>
+          :arch => <Arch/>
           :bridge => <Bridge/>
           :water => <path
             class="ripples"
@@ -118,7 +118,7 @@ view Bridge() {
   }
 }
 
-view Gate() {
+view Arch() {
   <ellipse class="welcome" rx="23" ry="16"/>
   <path class="star" d="M0 -11l4 8l12 3l-12 3l-4 8l-4 -8l-12 -3l12 -3z"/>
   <path class="arch" d="M-30 0v-88a30 27 0 0 1 60 0v88h-3v-88a27 24 0 0 0 -54 0v88z"/>

@@ -55,13 +55,13 @@ fn has_clear_arch(level: Level) -> Bool {
 
   is_clear_before = level.tiles.all((square, tile) => {
     not tile.is_street
-      or square.distance_to(level.gate) >= level.troupe.size - 1
+      or square.distance_to(level.arch) >= level.troupe.size - 1
       or level.clears(:tall, square)
   })
 
   is_clear_before and Direction.all.all(way => {
-    not level.is_street(level.gate.toward(way, squares: -1))
-      or level.clears(:tall, level.gate.toward(way))
+    not level.is_street(level.arch.toward(way, squares: -1))
+      or level.clears(:tall, level.arch.toward(way))
   })
 }
 
@@ -86,7 +86,7 @@ fn is_barred(level: Level, spared: Int?) -> Bool {
   claim if result { is_barred_without(level, spared) }
 
   reached = walked_tall(level, spared)
-  if reached.has(level.gate) or not is_closed(level, reached, spared) { return false }
+  if reached.has(level.arch) or not is_closed(level, reached, spared) { return false }
   prove every road: List<Square> {
     if is_road_home(level, road) { dips_under_another(level, road, spared) }
   } by {

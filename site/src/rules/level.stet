@@ -2,10 +2,12 @@ import ./dancers { Dancer, Pose }
 import ./grid { Square }
 import ./wires { Wire }
 
+// The arch is a G in a map, for the goal. town/editions.tests fingerprints the streets in these
+// symbols.
 pub table Tile | symbol: u8 | is_street: Bool {
   street       | '.'        | true
   bridge       | '='        | true
-  gate         | 'G'        | true
+  arch         | 'G'        | true
   house        | '#'        | false
   tree         | 'T'        | false
   lawn         | ','        | false
@@ -27,7 +29,7 @@ pub data Level {
   wires: List<Wire>,
   troupe: Troupe,
   start: List<Square>,
-  gate: Square,
+  arch: Square,
 }
 
 // Reads a map that's drawn in the tiles' symbols, with a digit for each dancer's place in the file.
@@ -40,8 +42,8 @@ pub fn Level.new(map: Str, take wires: List<Wire>, take troupe: Troupe) -> Level
   }
 
   start = List.filled_by(troupe.size, place => locate(lines, '1' + u8(place)))
-  gate = locate(lines, Tile.gate.symbol)
-  Level { tiles, columns: lines[0].size, rows: lines.size, wires, troupe, start, gate }
+  arch = locate(lines, Tile.arch.symbol)
+  Level { tiles, columns: lines[0].size, rows: lines.size, wires, troupe, start, arch }
 }
 
 pub fn tile_for(symbol: u8) -> Tile {
@@ -54,7 +56,7 @@ fn locate(lines: [Str], symbol: u8) -> Square {
     if line.bytes.find(symbol) is some(column) { return Square { column, row } }
   }
 
-  panic("a map lacks its gate or a dancer")
+  panic("a map lacks its arch or a dancer")
 }
 
 // The same street with this dancer in front, or none if they aren't in its troupe.
@@ -76,7 +78,7 @@ pub spec fn is_led_by(led: Level, usual: Level, leader: Dancer) -> Bool {
 }
 
 pub fn Level.is_street(self, square: Square) -> Bool {
-  claim result == (@tiles.get(square) is some(:street | :bridge | :gate))
+  claim result == (@tiles.get(square) is some(:street | :bridge | :arch))
 
   @tiles.get(square)?.is_street else false
 }

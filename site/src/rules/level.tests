@@ -13,9 +13,9 @@ fn crossroads(sag: Int) -> Level {
   Level(map, [across, down], [:odile, :kwesi])
 }
 
-test "a map gives the streets, the starting file and the gate" {
+test "a map gives the streets, the starting file and the arch" {
   level = crossroads(200)
-  expect level.start == [at(1, 1), at(0, 1)] and level.gate == at(3, 3)
+  expect level.start == [at(1, 1), at(0, 1)] and level.arch == at(3, 3)
   expect level.is_street(each(at(0, 1), at(2, 1), at(3, 1), at(3, 3)))
   expect not level.is_street(each(at(0, 0), at(2, 0), at(4, 1), at(-1, 1)))
 }

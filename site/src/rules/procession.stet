@@ -16,7 +16,7 @@ pub type Procession { pub readonly level: Frozen<Level>, pub readonly trail: Lis
   claim every i in 1..@trail.size { @trail[i].distance_to(@trail[i - 1]) == 1 }
   claim every i in 2..@trail.size { @trail[i] != @trail[i - 2] }
   // The leader has never gone on past the arch.
-  claim every i in (@level.troupe.size - 1)..(@trail.size - 1) { @trail[i] != @level.gate }
+  claim every i in (@level.troupe.size - 1)..(@trail.size - 1) { @trail[i] != @level.arch }
   // Nobody has touched a wire, on this beat or on any before it.
   claim every beat in 1..=(@trail.size - @level.troupe.size + 1) {
     every place in 0..@level.troupe.size {
@@ -81,16 +81,16 @@ pub fn Procession.stances(self) -> List<Stance> {
 }
 
 pub fn Procession.has_arrived(self) -> Bool {
-  claim result == (@trail.last() == @level.gate)
+  claim result == (@trail.last() == @level.arch)
 
-  @square_of(0) == @level.gate
+  @square_of(0) == @level.arch
 }
 
 // Until the arch, the leader may go to any street square beside theirs, but the one they came from.
 spec fn can_lead_to(procession: Procession, square: Square) -> Bool {
   trail = procession.trail
   (behind, leader) = (trail[trail.size - 2], trail[trail.size - 1])
-  leader != procession.level.gate
+  leader != procession.level.arch
     and square.distance_to(leader) == 1
     and procession.level.is_street(square)
     and square != behind

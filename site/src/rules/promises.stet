@@ -45,7 +45,7 @@ pub spec fn has_fair_heights(level: Level) -> Bool {
 
 // These are any squares of road in a row, whether or not the file could dance them in time.
 pub spec fn leads_to_the_arch(level: Level, road: [Square]) -> Bool {
-  road.last() == level.gate
+  road.last() == level.arch
     and (every square in road { level.is_street(square) })
     and every i in 1..road.size { road[i].distance_to(road[i - 1]) == 1 }
 }
@@ -76,8 +76,8 @@ pub spec fn has_fair_ending(level: Level) -> Bool {
         if i > road.size - level.troupe.size { level.clears(:tall, square) }
       })
         and every way: Direction {
-          if road.size >= 2 and road[road.size - 2].toward(way) == level.gate {
-            level.clears(:tall, level.gate.toward(way))
+          if road.size >= 2 and road[road.size - 2].toward(way) == level.arch {
+            level.clears(:tall, level.arch.toward(way))
           }
         }
     }

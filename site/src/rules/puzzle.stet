@@ -17,7 +17,7 @@ pub fn Puzzle.of(take level: Level) -> Puzzle? {
   claim if result is some(puzzle) { identical(puzzle.opening.level, Frozen.of(level)) }
   claim if result is some(puzzle) {
     puzzle.solution.trail[..level.troupe.size] == level.start.reversed()
-      and puzzle.solution.trail.last() == level.gate
+      and puzzle.solution.trail.last() == level.arch
   }
 
   opening = try Procession.line_up(Frozen.of(level))

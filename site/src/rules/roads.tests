@@ -15,7 +15,7 @@ pub fn distances_by_every_road(from: Procession, needed: Pose) -> List<Int> {
     for file in files {
       for direction in Direction.all {
         ahead = file[0].toward(direction)
-        if file[0] == level.gate or ahead == file[1] or not level.is_street(ahead) { continue }
+        if file[0] == level.arch or ahead == file[1] or not level.is_street(ahead) { continue }
         next = [ahead] + file[..file.size - 1]
         clearing = List.filled_by(next.size, i => level.clears(troupe[i].pose_on(beat), next[i]))
         if not clearing.has(false) { _ = moved.add(next) }

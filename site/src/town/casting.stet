@@ -47,7 +47,7 @@ fn finish(lanes: Lanes, lines: [Line], troupe: [Dancer], last_beat: Int) -> Int?
       for way in [heading, heading.left(), heading.right()] {
         square = from.toward(way)
         if not plan.is_road(square) or tallest > needs[plan.index(square)].height { continue }
-        if square == lanes.gate {
+        if square == lanes.arch {
           return if has_met_ring { beat } else { none }
         }
 

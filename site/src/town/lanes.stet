@@ -6,7 +6,7 @@ import ./dice { Dice }
 import ./plan { Plan }
 
 // The file is listed from its leader back, and the ring goes around its `island`.
-pub data Lanes { plan: Plan, file: List<Square>, gate: Square, island: List<Square> }
+pub data Lanes { plan: Plan, file: List<Square>, arch: Square, island: List<Square> }
 
 // A lane that doesn't fit is tried again this many times, before the whole plan is given up.
 const tries = 80
@@ -28,10 +28,10 @@ table back_lanes(grade: Grade) -> (Int, Int) {
 pub fn lay(brief: Brief, edit dice: Dice) -> Lanes? {
   var plan = Plan(brief.columns, brief.rows)
   main = try main_lane(edit plan, brief, edit dice)
-  (file, gate) = (main[..brief.dancers].reversed(), main[main.size - 1])
-  plan.put(gate, :gate)
+  (file, arch) = (main[..brief.dancers].reversed(), main[main.size - 1])
+  plan.put(arch, :arch)
   island = try ring(edit plan, brief.setting.island.width, edit dice)
-  Lanes { plan, file, gate, island }
+  Lanes { plan, file, arch, island }
 }
 
 // The file comes straight in from its side, with a square to spare.
@@ -139,5 +139,5 @@ pub fn Lanes.add_back_lanes(
 
 // No route takes fewer steps than this.
 pub fn Lanes.shortest_way(self) -> Int {
-  @plan.steps_between(@file[0], @gate) else panic("the main lane leads to the arch")
+  @plan.steps_between(@file[0], @arch) else panic("the main lane leads to the arch")
 }

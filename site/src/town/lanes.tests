@@ -8,13 +8,13 @@ fn laid_out(grade: Grade, seed: u32) -> (Brief, Lanes) {
 }
 
 test "the lanes join up, and end only at the start and the arch" (grade: Grade, seed: u32) {
-  (brief, Lanes { plan, file, gate, .. }) = laid_out(grade, seed)
+  (brief, Lanes { plan, file, arch, .. }) = laid_out(grade, seed)
   tail = file[brief.dancers - 1]
-  expect plan.inset(tail, brief.start_side) == 0 and plan.inset(gate, brief.arch_side) == 0
+  expect plan.inset(tail, brief.start_side) == 0 and plan.inset(arch, brief.arch_side) == 0
   for square in plan.squares().filter(it => plan.is_road(it)) {
     ways = Direction.all.count(way => plan.is_road(square.toward(way)))
-    expect (ways == 1) == (square == tail or square == gate)
-    expect plan.steps_between(square, gate) is not none
+    expect (ways == 1) == (square == tail or square == arch)
+    expect plan.steps_between(square, arch) is not none
   }
 }
 

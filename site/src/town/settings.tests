@@ -40,6 +40,6 @@ test "the first 30 of each grade start and end on every side, and have every kin
   grade = each(Grade.all)
   levels = List.filled_by(30, i => lay_out(grade, i + 1).puzzle.opening.level)
   expect Set.of(levels.map(level => side_of(level, level.start[level.start.size - 1]))).size == 4
-  expect Set.of(levels.map(level => side_of(level, level.gate))).size == 4
+  expect Set.of(levels.map(level => side_of(level, level.arch))).size == 4
   expect Set.of(levels.flat_map(level => level.tiles.values())).size == Tile.all.size
 }

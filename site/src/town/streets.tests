@@ -35,13 +35,13 @@ fn expect_real_puzzle(grade: Grade, puzzle: Puzzle) {
 
 fn expect_fair(level: Level) {
   // One road leads to the arch, so none lies beyond it.
-  [last_step] = roads_beside(level, level.gate) else panic("the arch should end one road")
+  [last_step] = roads_beside(level, level.arch) else panic("the arch should end one road")
   beyond = Square {
-    column: 2 * level.gate.column - last_step.column,
-    row: 2 * level.gate.row - last_step.row,
+    column: 2 * level.arch.column - last_step.column,
+    row: 2 * level.arch.row - last_step.row,
   }
 
-  still_ahead = within(level.troupe.size - 2, level.gate, level)
+  still_ahead = within(level.troupe.size - 2, level.arch, level)
   expect too_low_for(400, level.wires).all(low => not still_ahead.has(low) and low != beyond)
   for square, height in heights(level.wires) {
     printed = meters(height)[..3]

@@ -44,7 +44,7 @@ pub fn lines_of(wires: [Wire], brief: Brief, lanes: Lanes) -> List<Line>? {
   // A ring that's past the last low wire would be no use to anyone.
   ring = lanes.island[0].toward(:north)
   low = lines.flat_map(line => line.low)
-  if lanes.plan.steps_between(ring, lanes.gate, closed: low) is none { lines } else { none }
+  if lanes.plan.steps_between(ring, lanes.arch, closed: low) is none { lines } else { none }
 }
 
 // One more wire, which there may be a way around.
@@ -54,7 +54,7 @@ pub fn another(lines: [Line], lanes: Lanes, edit dice: Dice) -> Line? {
 }
 
 fn bars(lanes: Lanes, closed: [Square]) -> Bool {
-  not closed.is_empty() and lanes.plan.steps_between(lanes.file[0], lanes.gate, closed) is none
+  not closed.is_empty() and lanes.plan.steps_between(lanes.file[0], lanes.arch, closed) is none
 }
 
 fn is_apart(wire: Wire, other: Wire) -> Bool {
@@ -83,12 +83,12 @@ fn line_of(wire: Wire, lanes: Lanes) -> Line? {
   var line = Line { wire, low: [], slack: [] }
   for along in 0..=wire.span {
     square = wire.square_at(along)
-    if square.distance_to(lanes.gate) < 2 { return none }
+    if square.distance_to(lanes.arch) < 2 { return none }
     if plan.at(square) is some(:lawn) { continue }
     if not plan.is_road(square)
         or plan.is_road(square.toward(wire.direction))
-        or square.distance_to(lanes.gate) < lanes.file.size
-        or hides(lanes.gate, square)
+        or square.distance_to(lanes.arch) < lanes.file.size
+        or hides(lanes.arch, square)
         or lanes.file.any(start => square.distance_to(start) < 2) {
       return none
     }
@@ -101,7 +101,7 @@ fn line_of(wire: Wire, lanes: Lanes) -> Line? {
 }
 
 fn has_room_for_pole(foot: Square, lanes: Lanes) -> Bool {
-  lanes.plan.at(foot) is some(:lawn) and not hides(foot, lanes.gate) and not hides(lanes.gate, foot)
+  lanes.plan.at(foot) is some(:lawn) and not hides(foot, lanes.arch) and not hides(lanes.arch, foot)
 }
 
 // A pole or the arch is over two rows tall in the picture.

@@ -40,7 +40,7 @@ pub fn too_low_for(tall: Int, wires: [Wire]) -> List<Square> {
 pub fn roads_beside(level: Level, square: Square) -> List<Square> {
   [(0, -1), (1, 0), (0, 1), (-1, 0)]
     .map(((across, down)) => Square { column: square.column + across, row: square.row + down })
-    .filter(next => level.tiles.get(next) is some(:street | :bridge | :gate))
+    .filter(next => level.tiles.get(next) is some(:street | :bridge | :arch))
 }
 
 // Moves every file that there could be, a beat at a time, until none has anything new to try. The
@@ -57,7 +57,7 @@ pub fn earliest_finish(level: Level, wires: [Wire]) -> Int? {
         next = [ahead] + file[..file.size - 1]
         is_clear = every i, square in next { tall[i] < (overhead.get(square) else 999) }
         if ahead == file[1] or not is_clear { continue }
-        if ahead == level.gate { return beat }
+        if ahead == level.arch { return beat }
         if tried.add((next, beat % 60)) { _ = moved.add(next) }
       }
     }
@@ -89,7 +89,7 @@ pub fn within(steps: Int, from: Square, level: Level, closed: [Square] = []) -> 
 }
 
 pub fn has_a_way_around(closed: [Square], level: Level) -> Bool {
-  within(level.tiles.size, level.start[0], level, closed).has(level.gate)
+  within(level.tiles.size, level.start[0], level, closed).has(level.arch)
 }
 
 pub fn takes_a_sweep(level: Level) -> Bool {
