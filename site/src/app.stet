@@ -24,8 +24,8 @@ view Page() {
     <section class="scene">
       <div class="picture">
         <hgroup>
-          <h2><span class="numeral">"{turning.folio.label()}. "</span>{turning.plate.title}</h2>
-          <p>{turning.plate.note}</p>
+          <h2><span class="numeral">"{turning.folio.label()}. "</span>{turning.scene.title}</h2>
+          <p>{turning.scene.note}</p>
         </hgroup>
         <Street/>
       </div>

@@ -1,6 +1,7 @@
 import unicode
-import ./plates { Plate, plates }
+import ./plates { plates }
 import ./rules/grades { Grade }
+import ./scene { Scene }
 import ./town/streets { Number }
 
 pub type PlateIndex = Int where 0 <= it < plates.size
@@ -9,9 +10,9 @@ pub type PlateIndex = Int where 0 <= it < plates.size
 pub type Folio = plate(PlateIndex) | street(Grade, Number)
 
 // A street is laid out afresh, which takes a moment.
-pub fn Folio.open(self) -> Plate {
+pub fn Folio.open(self) -> Scene {
   match self {
-    :plate(index) => plates[index]
+    :plate(index) => plates[index].scene()
     :street(grade, number) => streets.lay_out(grade, number)
   }
 }

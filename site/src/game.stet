@@ -14,8 +14,8 @@ import ./words { Notice }
 pub var attempt = Attempt(plates[0].puzzle.opening)
 pub var notice: Notice? = none
 
-live puzzles = turning.plate.puzzle.by_leader()
-pub live usual_leader = turning.plate.puzzle.opening.leader()
+live puzzles = turning.scene.puzzle.by_leader()
+pub live usual_leader = turning.scene.puzzle.opening.leader()
 pub live procession = @attempt.procession
 
 pub live earliest_finish = @puzzles.get(@procession.leader())?.solution.beat()
@@ -98,6 +98,6 @@ pub fn is_as_saved() -> Bool {
 
 // A save may name no leader, or one who can't lead here. Then it's the usual one.
 fn saved_opening() -> Procession {
-  leader = notebook.leader(turning.folio) else return turning.plate.puzzle.opening
-  @puzzles.get(leader)?.opening else turning.plate.puzzle.opening
+  leader = notebook.leader(turning.folio) else return turning.scene.puzzle.opening
+  @puzzles.get(leader)?.opening else turning.scene.puzzle.opening
 }

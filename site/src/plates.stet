@@ -2,8 +2,12 @@ import ./rules/grid { Direction, Square }
 import ./rules/level { Level, Troupe }
 import ./rules/puzzle { Puzzle }
 import ./rules/wires { Wire }
+import ./scene { Scene }
 
+// One of the twelve that were drawn by hand. Its route is saved under its numeral.
 pub data Plate { key numeral: Text, title: Text, note: Text, puzzle: Puzzle }
+
+pub fn Plate.scene(self) -> Scene { Scene { title: @title, note: @note, puzzle: @puzzle } }
 
 fn wire(column: Int, row: Int, direction: Direction, span: Int, sag: Int) -> Wire {
   Wire { from: Square { column, row }, direction, span, sag }

@@ -34,7 +34,7 @@ fn arrow_spot(procession: Procession, direction: Direction) -> Point {
 }
 
 pub view Street() {
-  live level = turning.plate.puzzle.opening.level
+  live level = turning.scene.puzzle.opening.level
 
   <svg
     class="street"

@@ -6,7 +6,7 @@ import ./game
 import ./notebook
 
 pub var folio = Folio.plate(0)
-pub live plate = @folio.open()
+pub live scene = @folio.open()
 
 task begin {
   request = address.request()

@@ -2,11 +2,11 @@
 // the change has moved someone's saved route onto other roads, so mend the change and not the test.
 import codec
 import sha256
-import ../plates { Plate }
 import ../rules/grades { Grade }
+import ../scene { Scene }
 import ./streets { lay_out }
 
-fn written_out(street: Plate) -> Text {
+fn written_out(street: Scene) -> Text {
   level = street.puzzle.opening.level
   var text = "{street.title}\n{street.note}\n"
   for square, tile in level.tiles {

@@ -1,11 +1,11 @@
 // A grade and a number seed the dice, and plans are tried until one makes a street of that grade.
 // Players have routes saved on these streets, so nothing in this folder can change what it lays
 // out, even by throwing the dice once more. editions.tests notices if it does.
-import ../plates { Plate }
 import ../rules/grades { Grade }
 import ../rules/level { Level }
 import ../rules/promises { is_of_grade }
 import ../rules/puzzle { Puzzle }
+import ../scene { Scene }
 import ./brief { Brief }
 import ./captions
 import ./casting
@@ -26,7 +26,7 @@ const patience = 100
 // the last, whose first took twice as long as any other to lay out.
 const reseeded = [589, 678, 813, 858, 944, 2555, 2606, 2625, 2944]
 
-pub fn lay_out(grade: Grade, number: Number) -> Plate {
+pub fn lay_out(grade: Grade, number: Number) -> Scene {
   claim is_of_grade(result.puzzle, grade)
 
   serial = Int(grade) * last_number + number
@@ -38,7 +38,7 @@ pub fn lay_out(grade: Grade, number: Number) -> Plate {
       puzzle = Puzzle.of(level) else continue
       if not grade.admits(puzzle) { continue }
       note = captions.note(brief, puzzle, edit dice)
-      return Plate { numeral: "{number}", title: captions.name(brief), note, puzzle }
+      return Scene { title: captions.name(brief), note, puzzle }
     }
   }
 }
