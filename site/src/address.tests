@@ -1,5 +1,5 @@
 import test_tabs { BrowserTab, css, open_tab }
-import ./playing { beat, lead, letters, open_folio, status, turn_to, turn_to_street }
+import ./playing { beat, lead, letters, shown_folio, status, turn_to, turn_to_street }
 import ./rules/grades { Grade }
 import ./town/streets { lay_out }
 
@@ -46,32 +46,32 @@ test "a reload stays on a street, whatever another tab opens" {
   tab = open_tab("/?street=grand-7")
   lead_on(tab, :grand, 7, 3)
   other = open_tab("/?street=gentle-7")
-  expect open_folio(other) == "Gentle 7" and beat(other) == 1
+  expect shown_folio(other) == "Gentle 7" and beat(other) == 1
   tab.reload()
-  expect open_folio(tab) == "Grand 7" and beat(tab) == 4
+  expect shown_folio(tab) == "Grand 7" and beat(tab) == 4
   tab.click("Start over")
   tab.click("Undo")
   expect beat(tab) == 4
   for button in ["Start over", "Next plate", "Previous plate"] { tab.click(button) }
 
-  expect open_folio(tab) == "Grand 7" and beat(tab) == 1 and tab.is_disabled("Undo")
+  expect shown_folio(tab) == "Grand 7" and beat(tab) == 1 and tab.is_disabled("Undo")
 }
 
 test "the plain address opens what was last turned to, and then names it if it's a street" {
   first = open_tab("/?street=grand-7")
   plain = open_tab("/")
-  expect open_folio(plain) == "Grand 7" and plain.address() == "/?street=grand-7"
+  expect shown_folio(plain) == "Grand 7" and plain.address() == "/?street=grand-7"
   turn_to(plain, "Last Lap")
-  expect plain.address() == "/" and open_folio(open_tab("/")) == "Plate XII"
+  expect plain.address() == "/" and shown_folio(open_tab("/")) == "Plate XII"
   first.reload()
-  expect open_folio(first) == "Grand 7" and open_folio(open_tab("/")) == "Grand 7"
+  expect shown_folio(first) == "Grand 7" and shown_folio(open_tab("/")) == "Grand 7"
 }
 
 const plate_ii = "A Turn Around the Fountain"
 
 fn plain_address_opens() -> Text {
   tab = open_tab("/")
-  opened = open_folio(tab)
+  opened = shown_folio(tab)
   tab.close()
   opened
 }
@@ -80,7 +80,7 @@ test "a link is turning to its street, even if the tab last showed that one" {
   (first, second) = (open_tab("/?street=lively-40"), open_tab("/"))
   turn_to(second, plate_ii)
   first.visit("/?street=lively-40")
-  expect plain_address_opens() == "Lively 40" and open_folio(second) == "Plate II"
+  expect plain_address_opens() == "Lively 40" and shown_folio(second) == "Plate II"
 }
 
 test "a reload is turning to its street, with or without a Back before it" {
@@ -93,7 +93,7 @@ test "a reload is turning to its street, with or without a Back before it" {
   turn_to(open_tab("/"), plate_ii)
   expect plain_address_opens() == "Plate II"
   first.reload()
-  expect open_folio(first) == "Gentle 5" and plain_address_opens() == "Gentle 5"
+  expect shown_folio(first) == "Gentle 5" and plain_address_opens() == "Gentle 5"
 }
 
 test "an address that names no street opens the last plate, and says so" {
@@ -101,23 +101,23 @@ test "an address that names no street opens the last plate, and says so" {
   tab.click("Next plate")
   lead(tab, "eeee")
   tab.visit("/?street={each("grand-1000", "stately-4", "grand-0", "grand-2.5", "grand", "IV", "")}")
-  expect open_folio(tab) == "Plate II" and beat(tab) == 5
+  expect shown_folio(tab) == "Plate II" and beat(tab) == 5
   expect status(tab) == "There’s no such street." and tab.address() == "/"
   lead(tab, "n")
   expect status(tab) == "The procession dances on."
   tab.visit("/?street=lively-40")
   turn_to(tab, "A Turn Around the Fountain")
   tab.reload()
-  expect open_folio(tab) == "Plate II" and beat(tab) == 6
+  expect shown_folio(tab) == "Plate II" and beat(tab) == 6
 }
 
 test "an address may have zeros before its number, but not a capital" {
   tab = open_tab("/?street=lively-040")
-  expect open_folio(tab) == "Lively 40" and tab.address() == "/?street=lively-40"
+  expect shown_folio(tab) == "Lively 40" and tab.address() == "/?street=lively-40"
   for _ in 0..2 { tab.click("Next plate") }
-  expect open_folio(tab) == "Lively 42"
+  expect shown_folio(tab) == "Lively 42"
   tab.visit("/?street=Lively-40")
-  expect open_folio(tab) == "Lively 42" and status(tab) == "There’s no such street."
+  expect shown_folio(tab) == "Lively 42" and status(tab) == "There’s no such street."
   tab.click("Hint")
   expect status(tab) == "Go east. From here, the arch can be reached in 22 steps."
 }
@@ -127,7 +127,7 @@ test "turning adds nothing to the browser's history" {
   tab.visit("/?street=lively-040")
   for _ in 0..2 { tab.click("Next plate") }
   tab.back()
-  expect open_folio(tab) == "Gentle 1"
+  expect shown_folio(tab) == "Gentle 1"
 }
 
 test "it says so on a finished street too" {
@@ -135,7 +135,7 @@ test "it says so on a finished street too" {
   lead_on(tab, :gentle, 1, lay_out(:gentle, 1).puzzle.solution.beat() - 1)
   tab.visit("/?street=grand-1000")
   expect status(tab).starts_with("There’s no such street. Everyone is through")
-  expect open_folio(tab) == "Gentle 1" and tab.address() == "/?street=gentle-1"
+  expect shown_folio(tab) == "Gentle 1" and tab.address() == "/?street=gentle-1"
 }
 
 test "a street's address opens it even when nothing can be saved" {
@@ -143,7 +143,7 @@ test "a street's address opens it even when nothing can be saved" {
   tab.set_storage_full(true)
   tab.visit("/?street=lively-40")
   lead_on(tab, :lively, 40, 2)
-  expect open_folio(tab) == "Lively 40"
+  expect shown_folio(tab) == "Lively 40"
 }
 
 test "tabs on one street follow each other, and leave the other streets and plates alone" {
@@ -188,6 +188,6 @@ test "however a tab came to a street, loading a street's address there is turnin
     tab.reload()
   }
 
-  expect open_folio(tab).starts_with("Gentle") and plain_address_opens() == open_folio(tab)
-  expect open_folio(other) == "Plate II"
+  expect shown_folio(tab).starts_with("Gentle") and plain_address_opens() == shown_folio(tab)
+  expect shown_folio(other) == "Plate II"
 }

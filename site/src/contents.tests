@@ -1,6 +1,6 @@
 import test_tabs { BrowserTab, css, open_tab }
 import ./playing {
-  beat, lead, letters, open_folio, open_plate, status, store_save, stored_save, turn_to_street,
+  beat, lead, letters, open_plate, shown_folio, status, store_save, stored_save, turn_to_street,
 }
 
 with test_tabs
@@ -29,14 +29,14 @@ test "the list counts each grade's finished streets, and offers the lowest of th
   if each(false, true) {
     tab.click("Start over")
     tab.reload()
-    expect open_folio(tab) == "Gentle 1" and beat(tab) == 1
+    expect shown_folio(tab) == "Gentle 1" and beat(tab) == 1
   }
 
   tab.click("All plates")
   expect tab.texts(css(".tally")) == ["2 finished", "None finished", "None finished"]
   expect tab.texts(css(".offer")) == ["Dance Gentle 2", "Dance Lively 1", "Dance Grand 1"]
   tab.click("Dance Gentle 2")
-  expect open_folio(tab) == "Gentle 2" and beat(tab) == 1 and tab.count(css(".contents")) == 0
+  expect shown_folio(tab) == "Gentle 2" and beat(tab) == 1 and tab.count(css(".contents")) == 0
 }
 
 test "a grade that's all finished has nothing to offer, but still takes a number" {
@@ -47,7 +47,7 @@ test "a grade that's all finished has nothing to offer, but still takes a number
   expect tab.texts(css(".offer")) == ["Dance Gentle 1", "Dance Grand 1"]
   tab.type("Lively number", "999")
   tab.click("Open that Lively number")
-  expect open_folio(tab) == "Lively 999"
+  expect shown_folio(tab) == "Lively 999"
 }
 
 test "anything but a number from 1 to 999 is refused, and typing never moves the file" {
@@ -70,20 +70,20 @@ test "anything but a number from 1 to 999 is refused, and typing never moves the
     expect not tab.is_visible("Choose a number from 1 to 999.")
     tab.press("enter")
     expect tab.is_visible("Choose a number from 1 to 999.")
-    expect open_folio(tab) == "Plate II" and beat(tab) == 5
+    expect shown_folio(tab) == "Plate II" and beat(tab) == 5
     expect status(tab) == "The procession dances on." and stored_save(tab) == saved
   }
 
   tab.type("{grade} number", "7")
   tab.press("enter")
-  expect open_folio(tab) == "{grade} 7" and beat(tab) == 1
+  expect shown_folio(tab) == "{grade} 7" and beat(tab) == 1
 }
 
 test "a finished street offers the next number, and the last one offers the list" {
   tab = open_tab("/")
   finish(tab, :gentle, 998)
   tab.click("On to Gentle 999")
-  expect open_folio(tab) == "Gentle 999" and beat(tab) == 1
+  expect shown_folio(tab) == "Gentle 999" and beat(tab) == 1
   finish(tab, :gentle, 999)
   tab.click("On to the list")
   expect tab.is_focused("Dance Gentle 1")

@@ -10,7 +10,8 @@ with test_tabs
 const no_road = "No road from here reaches one in time."
 const no_promise = "Being in time for one wire doesn’t promise a way home."
 
-fn advice(tab: BrowserTab, mark: Str) -> Text { tab.texts(css(".key .needs-{mark}")).join(" ") }
+// What the count says of the squares that need this pose.
+fn legend(tab: BrowserTab, mark: Str) -> Text { tab.texts(css(".key .needs-{mark}")).join(" ") }
 
 test "the count shows how far off a low wire has to be" {
   tab = open_tab("/")
@@ -41,7 +42,7 @@ test "the count names only the distances that a road can give" {
   )
   tab = open_plate(title)
   lead(tab, route)
-  expect advice(tab, mark) == "Needs a {mark}. {words}"
+  expect legend(tab, mark) == "Needs a {mark}. {words}"
 }
 
 // Everything that the count says under its chart, in order.
@@ -49,12 +50,12 @@ fn lines(tab: BrowserTab) -> List<Text> { tab.texts(css(".count li, .count p")) 
 
 test "a distance that leads nowhere isn't given as advice" {
   tab = open_tab("/?street=grand-1")
-  expect advice(tab, "bow") == "Needs a bow. The timing is right in 3 or 13 steps."
+  expect legend(tab, "bow") == "Needs a bow. The timing is right in 3 or 13 steps."
   expect lines(tab).last() == no_promise
   tab.click("Hint")
   expect status(tab).ends_with("in 52 steps.")
   lead(tab, "sse")
-  expect advice(tab, "bow") == "Needs a bow. {no_road}" and not lines(tab).has(no_promise)
+  expect legend(tab, "bow") == "Needs a bow. {no_road}" and not lines(tab).has(no_promise)
 }
 
 test "the count says once that it promises no way home, and not after the arch" {
@@ -74,16 +75,16 @@ test "the count follows a step past the last turning, and its undo" {
   tab = open_tab("/")
   tab.click("Next plate")
   lead(tab, "eeee")
-  expect advice(tab, "bow") == "Needs a bow. The timing is right in 10 or 34 steps."
+  expect legend(tab, "bow") == "Needs a bow. The timing is right in 10 or 34 steps."
   lead(tab, "e")
-  expect advice(tab, "bow") == "Needs a bow. {no_road}"
+  expect legend(tab, "bow") == "Needs a bow. {no_road}"
   tab.click("Undo")
-  expect advice(tab, "bow") == "Needs a bow. The timing is right in 10 or 34 steps."
+  expect legend(tab, "bow") == "Needs a bow. The timing is right in 10 or 34 steps."
 }
 
 test "a file that can't time a sweep is told so, whatever the roads" {
   tab = open_plate("The Four Bridges")
-  expect advice(tab, "sweep") == "Needs a sweep, which this file can’t time."
+  expect legend(tab, "sweep") == "Needs a sweep, which this file can’t time."
 }
 
 test "a mark that can't be timed comes before the caution, and still says so at the arch" {
@@ -101,7 +102,7 @@ test "once the leader has arrived, the count only explains the marks" {
   expect tab.texts(css(".key li")) == ["A high wire. Anyone passes, on any beat.", "Needs a bow."]
   expect tab.count(css(".chart")) == 0
   tab.click("Undo")
-  expect advice(tab, "bow") == "Needs a bow. {no_road}" and tab.count(css(".chart")) == 1
+  expect legend(tab, "bow") == "Needs a bow. {no_road}" and tab.count(css(".chart")) == 1
 }
 
 // The words are worked out from the distances alone, so they can't tell whether there's a way home.
@@ -113,7 +114,7 @@ test "wherever a player wanders, a distance is a timing, and comes with the caut
   for _ in 0..20 {
     var names_a_distance = false
     for needed in [Pose.bow, :sweep] {
-      (said, found) = (advice(tab, needed.name), distances_by_every_road(procession, needed))
+      (said, found) = (legend(tab, needed.name), distances_by_every_road(procession, needed))
       if found.is_empty() {
         expect not said.bytes.any(byte => byte.is_digit())
       } else {

@@ -2,7 +2,8 @@ import random
 import test_tabs { BrowserTab, css, wait }
 import ./plates { plates }
 import ./playing {
-  beat, directions, file, lead, letters, open_folio, open_plate, open_touch_screen, status, turn_to,
+  beat, directions, file, lead, letters, open_plate, open_touch_screen, shown_folio, status,
+  turn_to,
 }
 import ./rules/grid { Direction }
 
@@ -108,7 +109,7 @@ test "a double tap in the list doesn't take a step on the street behind it" {
   tab.finger_up()
   wait(150ms)
   tab.tap(css(".next .target"))
-  expect tab.count(css(".contents")) == 0 and open_folio(tab) == label and beat(tab) == 1
+  expect tab.count(css(".contents")) == 0 and shown_folio(tab) == label and beat(tab) == 1
 }
 
 fn are_arrows_guarded(tab: BrowserTab) -> Bool {

@@ -1,7 +1,7 @@
 import test_tabs { css, open_tab }
 import ./plates { plates }
 import ./playing {
-  beat, drawn_at, file, lead, letters, open_folio, open_plate, quickest, spot, status, store_save,
+  beat, drawn_at, file, lead, letters, open_plate, quickest, shown_folio, spot, status, store_save,
   stored_save,
 }
 
@@ -78,7 +78,7 @@ test "a browser that was saved before there were new streets opens as it was lef
   last_lap = letters(plates[11].puzzle.solution.route())
   store_save(tab, "II", routes: [("XII", last_lap), ("II", "eeee")], best_beats: [("XII", 48)])
   tab.reload()
-  expect open_folio(tab) == "Plate II" and beat(tab) == 5
+  expect shown_folio(tab) == "Plate II" and beat(tab) == 5
   tab.click("All plates")
   expect tab.texts(css(".standing"))[11] == "✦ Danced in 48, the fewest"
   tab.click(css(".entry i", text: "Last Lap"))

@@ -125,7 +125,7 @@ pub fn turn_to_street(tab: BrowserTab, grade: Str, number: Int) {
 }
 
 // Which plate or street is open, as in "Plate II" or "Lively 40".
-pub fn open_folio(tab: BrowserTab) -> Text { tab.texts(css(".numeral"))[0].cut('.').0 }
+pub fn shown_folio(tab: BrowserTab) -> Text { tab.texts(css(".numeral"))[0].cut('.').0 }
 
 // The margin's order, as in "1. Odile, 2. Teo".
 pub fn file(tab: BrowserTab) -> Text {

@@ -1,7 +1,7 @@
 import test_tabs { css, open_tab, wait }
 import ./playing {
-  beat, drawn_at, file, hinted_steps, lead, open_folio, open_plate, quickest, spot, status, turn_to,
-  turn_to_street,
+  beat, drawn_at, file, hinted_steps, lead, open_plate, quickest, shown_folio, spot, status,
+  turn_to, turn_to_street,
 }
 
 with test_tabs
@@ -160,7 +160,7 @@ test "only a finish with the usual leader counts in the list" {
   tab.click("Let Odile lead")
   lead(tab, "seeeneessee")
   if each(false, true) { tab.reload() }
-  expect open_folio(tab) == "Gentle 1" and status(tab) == quickest(12)
+  expect shown_folio(tab) == "Gentle 1" and status(tab) == quickest(12)
   tab.click("All plates")
   expect tab.texts(css(".standing"))[4] == "✦ Danced in 21, the fewest"
   expect tab.texts(css(".tally"))[0] == "None finished" and tab.is_visible("Dance Gentle 1")

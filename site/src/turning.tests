@@ -1,5 +1,5 @@
 import test_tabs { css, open_tab }
-import ./playing { beat, drawn_at, lead, open_folio, spot, turn_to_street }
+import ./playing { beat, drawn_at, lead, shown_folio, spot, turn_to_street }
 
 with test_tabs
 
@@ -18,8 +18,8 @@ test "Previous and Next stay within the grade" {
   tab = open_tab("/")
   turn_to_street(tab, grade, 2)
   tab.click("Previous plate")
-  expect open_folio(tab) == "{grade} 1" and tab.is_disabled("Previous plate")
+  expect shown_folio(tab) == "{grade} 1" and tab.is_disabled("Previous plate")
   turn_to_street(tab, grade, 998)
   tab.click("Next plate")
-  expect open_folio(tab) == "{grade} 999" and tab.is_disabled("Next plate")
+  expect shown_folio(tab) == "{grade} 999" and tab.is_disabled("Next plate")
 }

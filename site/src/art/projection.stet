@@ -7,7 +7,7 @@ pub const square_width = 64.0
 pub const square_depth = 54.0
 const row_shift = 19.0
 
-// The room above the last row, for the poles.
+// The room above the back row, for the poles.
 const sky_height = 156.0
 
 pub data Point { x: F64, y: F64 }

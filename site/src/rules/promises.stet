@@ -1,4 +1,5 @@
-// What a new street promises a player, in the ticket's own figures. None of this runs.
+// What README.md promises of a new street. The figures are written out again here, so that they
+// can disagree with those in grades.stet. None of this runs.
 import ./dancers { Dancer }
 import ./grades { Grade, dips, is_closed }
 import ./grid { Direction, Square }

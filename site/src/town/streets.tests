@@ -6,7 +6,7 @@ import ./survey {
 }
 import ../rules/grid { Square }
 
-test "the survey gives the ticket's figures for the plates" {
+test "the survey gives the known finishes of Plates II, VII and XII, with wires and without" {
   (index, earliest, unwired) = each((1, 18, 10), (6, 25, 17), (11, 48, 18))
   level = plates[index].puzzle.opening.level
   expect earliest_finish(level, level.wires) == earliest and earliest_finish(level, []) == unwired

@@ -1,5 +1,5 @@
-// Measures a level plainly, from the ticket's words. It shares no code with the grades, the solver
-// or whatever laid the level out.
+// Measures a level plainly, from the rules in README.md. It shares no code with the grades, the
+// solver or whatever laid the level out.
 import ../rules/dancers { Dancer }
 import ../rules/grid { Square }
 import ../rules/level { Level }
