@@ -1,5 +1,5 @@
 import test_tabs { css, open_tab }
-import ./playing { beat, drawn_at, lead, spot }
+import ./playing { beat, drawn_at, lead, quickest, spot, status }
 
 with test_tabs
 
@@ -28,4 +28,22 @@ test "pressing things at random never breaks the page" {
   tab = open_tab("/")
   tab.set_frame_rate(10)
   tab.run_random_steps(150)
+}
+
+test "the game in README.md goes as it's shown" {
+  tab = open_tab("/")
+  refusal = "Odile would be standing tall at 4.0 m, where the wire hangs at 3.4 m. "
+    + "Undo, and come to it on another beat."
+  rows: List<(Text, Int, Text)> = [
+    ("right right", 3, "Odile passes under the wire, bowing."),
+    ("right right right up", 7, "The procession dances on."),
+    ("up", 7, refusal),
+    ("z", 6, "The procession dances on."),
+    ("right right up up", 10, "Odile passes under the wire, standing tall."),
+    ("up left left up", 14, quickest(14)),
+  ]
+  for (pressed, count, commentary) in rows {
+    for key in pressed.words() { tab.press(key) }
+    expect beat(tab) == count and status(tab) == commentary
+  }
 }
