@@ -90,6 +90,17 @@ The browser keeps the route, leader and earliest finish of each plate and street
 - In high-contrast colors, dark or light, the margin boxes each dancer's present pose, and outlines whoever wouldn't clear. The chart and the drawing in *How to play* are plain to read. The street and the costumes keep their own colors.
 - On a keyboard with no Latin letters, the keys in the places of Z, R and H do their jobs.
 
+## Limits that a player can meet
+
+- A damaged save is dropped without a word, and the game starts afresh. The old text stays in the browser, but the page doesn't offer it.
+- If two tabs save at the same instant, one of the moves can be lost, even a finish.
+- A tab that's away on another page, and returns by Back, keeps its offer of Undo if the leader was changed and changed back meanwhile.
+- If the site is rolled back to a version from before leaders could change, its first save forgets the leaders.
+- Another leader can make the wires cost nothing, as Marisol does on Gentle 34.
+- *How to play* tells of other leaders, but Plates I and II offer none.
+- A file can dance on with no way home, as on Lively 760. Going back then takes a press for each step, and after some 300 steps Hint takes over a second.
+- A long refusal can need a scroll on a short phone. In a window such as 1024 by 690, it shrinks the street and lifts the compass.
+
 ## What's proved
 
 The proofs cover the game's rules, for any street and troupe. They don't cover the page, or a call that panics, as one would if a number overflowed.
